@@ -1,0 +1,133 @@
+// The instrument's commands, and how long each one takes.
+import ./units { Kelvin, KelvinPerMinute, Name, Position, Seconds, Slot }
+
+// Something that moves between settings, such as the detector. A move takes the same time however
+// far it goes.
+pub data Axis { name: Name, move_seconds: Seconds }
+
+// `positions` has one item for each of the instrument's axes, in their order.
+pub data Setting { name: Name, positions: List<Position> }
+
+pub data Instrument {
+  start: Kelvin,
+  heating: KelvinPerMinute,
+  cooling: KelvinPerMinute,
+  settle_seconds: Seconds,
+  slot_seconds: Seconds,
+  axes: List<Axis>,
+  settings: List<Setting>,
+}
+
+// How the instrument stands during a run. `setting` is an index into its settings.
+pub data Setup { kelvin: Kelvin, setting: Size, slot: Slot }
+
+pub type Command =
+  | ramp(to: Kelvin, rate: KelvinPerMinute)
+  | settle
+  | move(axis: Size, to: Position)
+  | select(slot: Slot)
+
+pub data Change { command: Command, seconds: Int }
+
+fn Instrument.rate(self, from: Kelvin, to: Kelvin) -> KelvinPerMinute {
+  if to < from { @cooling } else { @heating }
+}
+
+fn Instrument.ramp_seconds(self, from: Kelvin, to: Kelvin) -> Int {
+  // The time is enough to get there, and a second less wouldn't be.
+  spec rise = (to.units - from.units) * 60
+  claim if rise >= 0 {
+    (result - 1) * @heating.units < rise <= result * @heating.units
+  }
+
+  claim if rise < 0 {
+    (result - 1) * @cooling.units < -rise <= result * @cooling.units
+  }
+
+  claim result >= 0
+
+  ((to.units - from.units).abs() * 60).ceil_div(@rate(from, to).units)
+}
+
+fn Instrument.has_to_move(self, axis: Size, from: Setup?, to: Setup) -> Bool {
+  before = from else return true
+  @settings[before.setting].positions[axis] != @settings[to.setting].positions[axis]
+}
+
+// The ramp and its settling, each axis that moves, and the change of slot.
+pub spec fn Instrument.needed_seconds(self, from: Setup?, to: Setup) -> Int {
+  ramp = @ramp_seconds(from?.kelvin else @start, to.kelvin)
+  (if from?.kelvin == to.kelvin { 0 } else { ramp + @settle_seconds })
+    + @axis_seconds(from, to, @axes.size)
+    + (if from?.slot == to.slot { 0 } else { @slot_seconds })
+}
+
+// The time that the first `count` axes spend moving.
+spec fn Instrument.axis_seconds(self, from: Setup?, to: Setup, count: Int) -> Int {
+  claim result >= 0
+  claim if from?.setting == to.setting { result == 0 }
+
+  if not (0 < count <= @axes.size) { return 0 }
+  stays = from is some(before) and @position(before, count - 1) == @position(to, count - 1)
+  @axis_seconds(from, to, count - 1) + if stays { 0 } else { @axes[count - 1].move_seconds }
+}
+
+spec fn Instrument.position(self, setup: Setup, axis: Int) -> Position? {
+  (try @settings.get(setup.setting)).positions.get(axis)
+}
+
+// Returns the commands that take the instrument from one setup to the next, one after another.
+// `from` is none before the first run. That sets everything, so that the script doesn't depend on
+// how the last user left the instrument.
+pub fn Instrument.changes(self, from: Setup?, to: Setup) -> List<Change> {
+  claim result.sum(change => change.seconds) == @needed_seconds(from, to)
+  claim every change in result { change.seconds >= 0 }
+
+  var changes = List<Change>()
+  if from?.kelvin != to.kelvin {
+    kelvin = from?.kelvin else @start
+    command = Command.ramp(to.kelvin, @rate(kelvin, to.kelvin))
+    changes.push(Change { command, seconds: @ramp_seconds(kelvin, to.kelvin) })
+    changes.push(Change { command: :settle, seconds: @settle_seconds })
+  }
+
+  spec before_moves = changes.sum(change => change.seconds)
+  for index, axis in @axes {
+    invariant changes.sum(change => change.seconds) == before_moves + @axis_seconds(from, to, index)
+
+    if @has_to_move(index, from, to) {
+      position = @settings[to.setting].positions[index]
+      changes.push(Change { command: :move(index, position), seconds: axis.move_seconds })
+    }
+  }
+
+  if from?.slot != to.slot {
+    changes.push(Change { command: :select(to.slot), seconds: @slot_seconds })
+  }
+
+  changes
+}
+
+// Returns the time that `changes` takes, without listing them. The search for an order asks this
+// millions of times.
+pub fn Instrument.change_seconds(self, from: Setup?, to: Setup) -> Int {
+  claim result == @needed_seconds(from, to)
+  claim result >= 0
+
+  var seconds = 0
+  if from?.kelvin != to.kelvin {
+    seconds += @ramp_seconds(from?.kelvin else @start, to.kelvin) + @settle_seconds
+  }
+
+  if from?.setting != to.setting {
+    spec before_moves = seconds
+    for index, axis in @axes {
+      invariant seconds == before_moves + @axis_seconds(from, to, index)
+
+      if @has_to_move(index, from, to) { seconds += axis.move_seconds }
+    }
+  }
+
+  if from?.slot != to.slot { seconds += @slot_seconds }
+  seconds
+}
