@@ -17,3 +17,29 @@ pub fn small_instrument() -> Instrument {
     ],
   }
 }
+
+// An experiment on the small instrument.
+pub const small_file = """
+  \{
+    "granted": "2h",
+    "starts_at": "23:30",
+    "temperature": \{"start": 300, "heating_per_minute": 6, "cooling_per_minute": 3, "settle": "100s"},
+    "slot_change": "7s",
+    "axes": \{"detector": "50s", "chopper": "30s"},
+    "settings": \{
+      "near": \{"detector": 2, "chopper": 6},
+      "far": \{"chopper": 6, "detector": 8},
+      "slow": \{"detector": 8, "chopper": 12}
+    },
+    "holders": \{"quartz": \{"slot": 1, "count": "5m"}},
+    "samples": \{
+      "gel": \{"slot": 2, "holder": "quartz", "irreversible_from": 320, "measure": [
+        \{"kelvin": [330, 290.5], "settings": ["near", "far"], "count": "10m", "priority": 1}
+      ]},
+      "salt": \{"slot": 3, "holder": "quartz", "measure": [
+        \{"kelvin": [330], "settings": ["far"], "count": "15m", "priority": 2},
+        \{"kelvin": [330], "settings": ["slow"], "count": "1h", "priority": 3}
+      ]}
+    }
+  }
+  """
