@@ -1,5 +1,7 @@
 // Values that several modules' tests share.
+import ./experiment { Conditions, Holder, Measurement, Priority, Sample }
 import ./instrument { Axis, Instrument, Setting }
+import ./units { Kelvin, Seconds, Slot }
 
 // It starts at 300 K, and takes 10 s to heat by a kelvin and 20 s to cool by one.
 pub fn small_instrument() -> Instrument {
@@ -43,3 +45,26 @@ pub const small_file = """
     }
   }
   """
+
+pub const two_holders: List<Holder> = [
+  Holder { name: "quartz", slot: 10, count_seconds: none },
+  Holder { name: "can", slot: 11, count_seconds: 45 },
+]
+
+// A measurement of the sample in this slot.
+pub fn measure(
+  slot: Slot,
+  kelvin: Kelvin,
+  setting: Size = 0,
+  holder: Size = 0,
+  seconds: Seconds = 600,
+  priority: Priority = 1,
+  irreversible_from: Kelvin? = none,
+) -> Measurement {
+  Measurement {
+    sample: Sample { name: "s{slot}", slot, irreversible_from },
+    conditions: Conditions { holder, kelvin, setting },
+    seconds,
+    priority,
+  }
+}
