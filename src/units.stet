@@ -6,6 +6,8 @@ pub type Seconds = Int where 0 <= it <= 1_000_000_000
 
 pub type Kelvin = Decimal(3) where 0 < it <= 1_000_000
 
+pub const max_kelvin: Kelvin = 1_000_000
+
 pub type KelvinPerMinute = Decimal(3) where 0 < it <= 1_000_000
 
 // Where an axis stands, in whatever unit the instrument uses for it.
