@@ -68,3 +68,22 @@ pub fn measure(
     priority,
   }
 }
+
+// Few values of each kind, so that generated measurements often share conditions.
+pub data Wish { sample: u8, temperature: u8, setting: u8, minutes: u8, priority: u8 }
+
+// Samples 0 and 1 are changed for good from 310 K and 325 K.
+pub fn Wish.measurement(self) -> Measurement {
+  slot = Int(@sample) % 4
+  temperatures: List<Kelvin> = [280, 295.5, 300, 310, 320, 340]
+  limits: List<Kelvin?> = [310, 325, none, none]
+  measure(
+    slot,
+    temperatures[@temperature % 6],
+    setting: @setting % 3,
+    holder: slot % 2,
+    seconds: (Int(@minutes) % 30 + 1) * 60,
+    priority: Int(@priority) % 3 + 1,
+    irreversible_from: limits[slot],
+  )
+}

@@ -1,0 +1,87 @@
+// Chooses the order of the runs. Which changes are the slow ones depends on the instrument, so
+// several orders are drafted and timed.
+import ./heating { ceiling, coolest_first, is_safe, nothing_is_spoiled }
+import ./instrument { Instrument, Setup }
+import ./runs { Run }
+
+// What a draft changes as seldom as it can.
+type Grouping = by_temperature | by_setting | by_slot
+
+type Direction = warming | cooling
+
+// Returns the quickest safe order that it finds, which may not be the quickest that there is.
+pub fn arrange(runs: [Run], instrument: Instrument) -> List<Run> {
+  claim is_permutation(result, runs)
+  claim nothing_is_spoiled(result)
+
+  var best = coolest_first(runs)
+  for grouping in Grouping.all {
+    for direction in Direction.all {
+      candidate = draft(runs, instrument, grouping, direction)
+      is_quicker = change_seconds(candidate, instrument) < change_seconds(best, instrument)
+      if is_quicker and is_safe(candidate) { best = candidate }
+    }
+  }
+
+  best
+}
+
+// Returns all the time that isn't spent counting.
+pub fn change_seconds(runs: [Run], instrument: Instrument) -> Int {
+  var seconds = 0, from: Setup? = none
+  for run in runs {
+    seconds += instrument.change_seconds(from, run.setup())
+    from = run.setup()
+  }
+
+  seconds
+}
+
+// Builds an order one run at a time. The next is the most attractive of those that spoil no other.
+fn draft(
+  runs: [Run],
+  instrument: Instrument,
+  grouping: Grouping,
+  direction: Direction,
+) -> List<Run> {
+  claim is_permutation(result, runs)
+
+  var order = copy runs, from: Setup? = none
+  for done in 0..order.size {
+    waiting = order[done..]
+    limit = waiting.map(run => ceiling(run)).min() else panic("a run is waiting")
+    next = waiting.find_min_by(run => {
+      (run.kelvin() > limit, reluctance(from, run.setup(), instrument, grouping, direction))
+    }) else panic("a run is waiting")
+
+    order.swap(done, done + next)
+    from = order[done].setup()
+  }
+
+  order
+}
+
+// A draft starts at one end of the temperatures, finishes a group before it begins the next, and
+// otherwise makes the quickest change. The lowest value goes first.
+fn reluctance(
+  from: Setup?,
+  to: Setup,
+  instrument: Instrument,
+  grouping: Grouping,
+  direction: Direction,
+) -> (Int, Int) {
+  sweep = match direction {
+    :warming => to.kelvin.units
+    :cooling => -to.kelvin.units
+  }
+
+  seconds = instrument.change_seconds(from, to)
+  current = from else return (sweep, seconds)
+  group = match grouping {
+    :by_temperature => sweep
+    :by_setting => if to.setting == current.setting { 0 } else { 1 }
+    :by_slot => if to.slot == current.slot { 0 } else { 1 }
+  }
+
+  (group, seconds)
+}
