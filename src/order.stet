@@ -1,7 +1,8 @@
 // Chooses the order of the runs. Which changes are the slow ones depends on the instrument, so
-// several orders are drafted and timed.
+// several orders are drafted, polished and timed.
 import ./heating { ceiling, coolest_first, is_safe, nothing_is_spoiled }
 import ./instrument { Instrument, Setup }
+import ./polish { polish }
 import ./runs { Run }
 
 // What a draft changes as seldom as it can.
@@ -17,7 +18,8 @@ pub fn arrange(runs: [Run], instrument: Instrument) -> List<Run> {
   var best = coolest_first(runs)
   for grouping in Grouping.all {
     for direction in Direction.all {
-      candidate = draft(runs, instrument, grouping, direction)
+      var candidate = draft(runs, instrument, grouping, direction)
+      polish(edit candidate, instrument)
       is_quicker = change_seconds(candidate, instrument) < change_seconds(best, instrument)
       if is_quicker and is_safe(candidate) { best = candidate }
     }

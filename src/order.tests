@@ -1,3 +1,4 @@
+import random
 import ./experiment { Measurement }
 import ./fixtures { Wish, measure, small_instrument, two_holders }
 import ./instrument { Axis }
@@ -63,7 +64,70 @@ test "from a hot start, the order cools" {
 }
 
 // `arrange` would pass over an unsafe draft, so a mistake there would only show as lost time.
-test "every draft is safe" (wishes: List<Wish>, grouping: Grouping, direction: Direction) {
+test "every draft is safe, and polishing keeps it safe and never slows it" (
+  wishes: List<Wish>,
+  grouping: Grouping,
+  direction: Direction,
+) {
+  instrument = each(small_instrument(), with_slow_detector())
   runs = with_backgrounds(wishes.map(wish => wish.measurement()), two_holders)
-  expect is_safe(draft(runs, small_instrument(), grouping, direction))
+  var order = draft(runs, instrument, grouping, direction)
+  expect is_safe(order)
+  before = change_seconds(order, instrument)
+  polish(edit order, instrument)
+  expect is_safe(order)
+  expect change_seconds(order, instrument) <= before
+}
+
+// The least time that any safe order spends on changes, by trying every set of finished runs.
+fn least_change_seconds(runs: [Run], instrument: Instrument) -> Int {
+  // The quickest way to finish each set of runs, by the set's bits and its last run.
+  var quickest = Map.of_pairs([((0, -1), 0)])
+  for _ in runs {
+    var longer = Map<(Int, Int), Int>()
+    for (done, last), so_far in quickest {
+      waiting = List.filled_by(runs.size, i => i).filter(i => (done & (1 << i)) == 0)
+      for next in waiting {
+        if not waiting.all(other => is_safe([runs[next], runs[other]])) { continue }
+        from = runs.get(last).map(run => run.setup())
+        seconds = so_far + instrument.change_seconds(from, runs[next].setup())
+        edit best = longer.get_or_insert((done | (1 << next), next), seconds)
+        best = min(best, seconds)
+      }
+    }
+
+    quickest = longer
+  }
+
+  quickest.values().min() else panic("some order is safe")
+}
+
+test "on small plans, the order is nearly always the quickest that there is" {
+  var rng = random.new(1), misses = 0
+  for _ in 0..200 {
+    measurements = List.filled_by(
+      5,
+      _ => Wish {
+        sample: u8(rng.below(4)),
+        temperature: u8(rng.below(6)),
+        setting: u8(rng.below(3)),
+        minutes: 0,
+        priority: 0,
+      }.measurement(),
+    )
+
+    instrument = Instrument {
+      ..small_instrument(),
+      slot_seconds: 10 << rng.below(8),
+      axes: small_instrument().axes.map(axis => Axis { ..axis, move_seconds: 10 << rng.below(8) }),
+    }
+
+    runs = with_backgrounds(measurements, two_holders)
+    found = change_seconds(arrange(runs, instrument), instrument)
+    least = least_change_seconds(runs, instrument)
+    expect least <= found <= least + least / 10
+    if found > least { misses += 1 }
+  }
+
+  expect misses <= 10
 }
