@@ -4,6 +4,7 @@ import ./heating { ceiling, coolest_first, is_safe, nothing_is_spoiled }
 import ./instrument { Instrument, Setup }
 import ./polish { polish }
 import ./runs { Run }
+import ./timeline { total_seconds }
 
 // What a draft changes as seldom as it can.
 type Grouping = by_temperature | by_setting | by_slot
@@ -20,23 +21,12 @@ pub fn arrange(runs: [Run], instrument: Instrument) -> List<Run> {
     for direction in Direction.all {
       var candidate = draft(runs, instrument, grouping, direction)
       polish(edit candidate, instrument)
-      is_quicker = change_seconds(candidate, instrument) < change_seconds(best, instrument)
+      is_quicker = total_seconds(candidate, instrument) < total_seconds(best, instrument)
       if is_quicker and is_safe(candidate) { best = candidate }
     }
   }
 
   best
-}
-
-// Returns all the time that isn't spent counting.
-pub fn change_seconds(runs: [Run], instrument: Instrument) -> Int {
-  var seconds = 0, from: Setup? = none
-  for run in runs {
-    seconds += instrument.change_seconds(from, run.setup())
-    from = run.setup()
-  }
-
-  seconds
 }
 
 // Builds an order one run at a time. The next is the most attractive of those that spoil no other.

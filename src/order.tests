@@ -73,10 +73,10 @@ test "every draft is safe, and polishing keeps it safe and never slows it" (
   runs = with_backgrounds(wishes.map(wish => wish.measurement()), two_holders)
   var order = draft(runs, instrument, grouping, direction)
   expect is_safe(order)
-  before = change_seconds(order, instrument)
+  before = total_seconds(order, instrument)
   polish(edit order, instrument)
   expect is_safe(order)
-  expect change_seconds(order, instrument) <= before
+  expect total_seconds(order, instrument) <= before
 }
 
 // The least time that any safe order spends on changes, by trying every set of finished runs.
@@ -123,7 +123,7 @@ test "on small plans, the order is nearly always the quickest that there is" {
     }
 
     runs = with_backgrounds(measurements, two_holders)
-    found = change_seconds(arrange(runs, instrument), instrument)
+    found = total_seconds(arrange(runs, instrument), instrument) - runs.sum(run => run.seconds())
     least = least_change_seconds(runs, instrument)
     expect least <= found <= least + least / 10
     if found > least { misses += 1 }

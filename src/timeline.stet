@@ -1,0 +1,59 @@
+// Lays an order of runs out in time. All times are in seconds from the start of the script.
+import ./instrument { Change, Instrument, Setup }
+import ./runs { Run }
+
+// A run, and the changes that get the instrument ready for it.
+pub data Stage { start: Int, changes: List<Change>, run: Run }
+
+pub fn Stage.count_start(self) -> Int { @start + @changes.sum(change => change.seconds) }
+
+pub fn Stage.end(self) -> Int { @count_start() + @run.seconds() }
+
+// The time at which the first `count` runs are over, with every change and every count.
+pub spec fn time_after(runs: [Run], instrument: Instrument, count: Int) -> Int {
+  if not (0 < count <= runs.size) { return 0 }
+  run = runs[count - 1]
+  from: Setup? = if count == 1 { none } else { runs[count - 2].setup() }
+  time_after(runs, instrument, count - 1)
+    + instrument.needed_seconds(from, run.setup())
+    + run.seconds()
+}
+
+pub fn stages(runs: [Run], instrument: Instrument) -> List<Stage> {
+  // Each run has a stage, which starts when the one before it ends and lasts as long as it needs.
+  claim result.size == runs.size
+  claim every at, stage in result {
+    stage.run == runs[at]
+      and stage.start == time_after(runs, instrument, at)
+      and stage.start + stage.changes.sum(change => change.seconds) + stage.run.seconds()
+        == time_after(runs, instrument, at + 1)
+  }
+
+  var stages = List<Stage>(), start = 0, from: Setup? = none
+  for at, run in runs {
+    invariant start == time_after(runs, instrument, at)
+    invariant if at == 0 { from is none } else { from == runs[at - 1].setup() }
+
+    stage = Stage { start, changes: instrument.changes(from, run.setup()), run }
+    start = stage.end()
+    from = run.setup()
+    stages.push(stage)
+  }
+
+  stages
+}
+
+pub fn total_seconds(runs: [Run], instrument: Instrument) -> Int {
+  claim result == time_after(runs, instrument, runs.size)
+
+  var seconds = 0, from: Setup? = none
+  for at, run in runs {
+    invariant seconds == time_after(runs, instrument, at)
+    invariant if at == 0 { from is none } else { from == runs[at - 1].setup() }
+
+    seconds += instrument.change_seconds(from, run.setup()) + run.seconds()
+    from = run.setup()
+  }
+
+  seconds
+}
