@@ -1,0 +1,119 @@
+// Decides what's measured in the time that was granted.
+import ./experiment { Experiment, Measurement }
+import ./heating { nothing_is_spoiled }
+import ./order { arrange }
+import ./runs { Run, is_paired, with_backgrounds }
+import ./timeline { time_after, total_seconds }
+
+// `too_long` wouldn't fit even alone, and `trimmed` gave way to other work. Both have the most
+// important first.
+pub data Plan { runs: List<Run>, too_long: List<Measurement>, trimmed: List<Measurement> }
+
+// The rules that any script has to keep.
+pub spec fn is_sound(runs: [Run], experiment: Experiment) -> Bool {
+  is_paired(runs)
+    and nothing_is_spoiled(runs)
+    and time_after(runs, experiment.instrument, runs.size) <= experiment.granted_seconds
+}
+
+// The runs measure just these, each as often as it's listed.
+spec fn measures(runs: [Run], measurements: [Measurement]) -> Bool {
+  every wanted: Measurement {
+    runs.count_of(:measurement(wanted)) == measurements.count_of(wanted)
+  }
+}
+
+pub fn make(experiment: Experiment) -> Plan {
+  claim is_sound(result.runs, experiment)
+
+  // Whatever was asked for is measured or dropped, and nothing else is.
+  claim every wanted: Measurement {
+    result.runs.count_of(:measurement(wanted))
+        + result.too_long.count_of(wanted)
+        + result.trimmed.count_of(wanted)
+      == experiment.measurements.count_of(wanted)
+  }
+
+  // Nothing is trimmed while something less important is measured.
+  claim every kept: Measurement {
+    if result.runs.count_of(:measurement(kept)) > 0 {
+      every dropped in result.trimmed { kept.priority <= dropped.priority }
+    }
+  }
+
+  (possible, too_long) = rank(experiment)
+  (count, runs) = fit_most(possible, experiment)
+  prove possible == possible[..count] + possible[count..]
+  Plan { runs, too_long, trimmed: copy possible[count..] }
+}
+
+spec fn is_ranked(measurements: [Measurement]) -> Bool {
+  every later in 0..measurements.size {
+    every earlier in 0..later {
+      measurements[earlier].priority <= measurements[later].priority
+    }
+  }
+}
+
+// Returns the measurements that would fit alone, and those that wouldn't. Both have the most
+// important first, and keep the file's order within a priority.
+fn rank(experiment: Experiment) -> (List<Measurement>, List<Measurement>) {
+  claim is_ranked(result.0)
+  claim every wanted: Measurement {
+    result.0.count_of(wanted) + result.1.count_of(wanted)
+      == experiment.measurements.count_of(wanted)
+  }
+
+  var possible = List<Measurement>(), too_long = List<Measurement>()
+  for at, measurement in experiment.measurements {
+    invariant every wanted: Measurement {
+      possible.count_of(wanted) + too_long.count_of(wanted)
+        == experiment.measurements[..at].count_of(wanted)
+    }
+
+    if fit([measurement], experiment) is none {
+      too_long.push(measurement)
+    } else {
+      possible.push(measurement)
+    }
+  }
+
+  (possible.sorted_by(wanted => wanted.priority), too_long.sorted_by(wanted => wanted.priority))
+}
+
+// Returns how many of the measurements fit, counting from the first, and their runs. Ordering is
+// too slow to repeat for each one that's dropped, so this is a binary search.
+fn fit_most(measurements: [Measurement], experiment: Experiment) -> (Size, List<Run>) {
+  claim result.0 <= measurements.size
+  claim is_sound(result.1, experiment) and measures(result.1, measurements[..result.0])
+
+  // It only stops where one more wouldn't fit.
+  claim result.0 == measurements.size or fit(measurements[..result.0 + 1], experiment) is none
+
+  if fit(measurements, experiment) is some(runs) { return (measurements.size, runs) }
+  var enough: Size = 0, too_many = measurements.size, best = List<Run>()
+  while too_many - enough > 1 {
+    count = (enough + too_many) / 2
+    if fit(measurements[..count], experiment) is some(runs) {
+      (enough, best) = (count, runs)
+    } else {
+      too_many = count
+    }
+  }
+
+  (enough, best)
+}
+
+// Returns the measurements and their backgrounds in order, if they fit. The backgrounds are worked
+// out afresh each time, so trimming can't separate one from its measurements.
+fn fit(measurements: [Measurement], experiment: Experiment) -> List<Run>? {
+  claim if result is some(runs) { is_sound(runs, experiment) and measures(runs, measurements) }
+
+  unordered = with_backgrounds(measurements, experiment.holders)
+
+  // No order can help if the counting alone takes too long.
+  if unordered.sum(run => run.seconds()) > experiment.granted_seconds { return none }
+  runs = arrange(unordered, experiment.instrument)
+  if total_seconds(runs, experiment.instrument) > experiment.granted_seconds { return none }
+  runs
+}

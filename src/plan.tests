@@ -1,0 +1,61 @@
+import ./fixtures { Wish, measure, small_instrument, two_holders }
+import ./units { Seconds }
+
+fn experiment_of(granted_seconds: Seconds, measurements: [Measurement]) -> Experiment {
+  Experiment {
+    granted_seconds,
+    starts_at: none,
+    instrument: small_instrument(),
+    holders: two_holders,
+    samples: [],
+    measurements: copy measurements,
+  }
+}
+
+// Setting up takes 187 s, and the background 607 s, so one measurement needs 1394 s. Each other
+// sample at those conditions adds 607 s.
+const first = measure(1, 300)
+
+test "a plan may use its last second, and no more" {
+  second = measure(2, 300)
+  expect make(experiment_of(2001, [first, second])).trimmed.is_empty()
+  expect make(experiment_of(2000, [first, second])).trimmed == [second]
+  expect make(experiment_of(1394, [first])).runs.size == 2
+  expect make(experiment_of(each(0, 1393), [first]))
+    == Plan { runs: [], too_long: [first], trimmed: [] }
+}
+
+test "the least important goes first, and then the last in the file" {
+  wanted = [
+    measure(2, 300, priority: 3),
+    measure(3, 300, priority: 2),
+    measure(4, 300, priority: 2),
+    first,
+  ]
+  expect make(experiment_of(2608, wanted)).trimmed == [wanted[0]]
+  expect make(experiment_of(2607, wanted)).trimmed == [wanted[2], wanted[0]]
+}
+
+test "a background goes with the last measurement that needs it" {
+  plan = make(experiment_of(2000, [first, measure(2, 300, setting: 1, priority: 2)]))
+  expect plan.runs.map(run => run.conditions()) == [first.conditions, first.conditions]
+}
+
+test "a shared background is shortened when its longest measurement is trimmed" {
+  plan = make(experiment_of(2000, [first, measure(2, 300, seconds: 900, priority: 2)]))
+  expect plan.trimmed.size == 1
+  expect plan.runs.map(run => run.seconds()) == [600, 600]
+}
+
+test "a measurement that could never fit takes nothing else with it" {
+  endless = measure(2, 300, seconds: 5000)
+  minor = measure(3, 300, priority: 9)
+  plan = make(experiment_of(2001, [endless, first, minor]))
+  expect plan.too_long == [endless] and plan.trimmed.is_empty() and plan.runs.size == 3
+}
+
+test "with time for the slowest order, nothing is dropped" (wishes: List<Wish>) {
+  // No count takes over 1800 s, and no change over 1400 s.
+  plan = make(experiment_of(wishes.size * 2 * 3200, wishes.map(wish => wish.measurement())))
+  expect plan.too_long.is_empty() and plan.trimmed.is_empty()
+}
