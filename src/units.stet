@@ -44,6 +44,18 @@ pub Span is FromText {
   }
 }
 
+// Writes a number as a person would, with no zeros after its last decimal.
+pub fn number_text<D: Decimal>(number: D) -> Text { number.text().without_trailing_zeros() }
+
+// Writes a time as hours, minutes and seconds, such as 1:05:00.
+pub fn hms(seconds: Int) -> Text {
+  "{seconds / 3600}:{(seconds / 60 % 60).zero_pad(2)}:{(seconds % 60).zero_pad(2)}"
+}
+
+expect number_text(Position.units(300_000_000)) == "300"
+expect number_text(Position.units(-250_000)) == "-0.25"
+expect hms(0) == "0:00:00" and hms(100 * 3600 + 65) == "100:01:05"
+
 test "a span is a whole number of seconds" {
   expect Span.read("1h30m") == Span { seconds: 5400 }
   expect Span.read("1.5m") == Span { seconds: 90 }

@@ -1,0 +1,80 @@
+// Writes the instrument's command script, and the table that pairs up the runs that it makes.
+import csv
+import ./experiment { Conditions, Experiment }
+import ./instrument { Change, Instrument }
+import ./runs { Run }
+import ./timeline { Stage }
+import ./units { hms, number_text }
+
+pub fn script(stages: [Stage], experiment: Experiment) -> Text {
+  start = number_text(experiment.instrument.start)
+  var text = "# Made by beamplan. The times assume that the rack starts at {start} K.\n"
+  for index, stage in stages {
+    text += "\n# Run {index + 1}, from {hms(stage.start)} to {hms(stage.end())}\n"
+    for change in stage.changes { text += "{command_line(change, experiment.instrument)}\n" }
+    text += "count {stage.run.seconds()} {label(index, stage.run, experiment)}\n"
+  }
+
+  text
+}
+
+fn command_line(change: Change, instrument: Instrument) -> Text {
+  match change.command {
+    :ramp(kelvin, rate) => "ramp {number_text(kelvin)} {number_text(rate)}"
+    :settle => "wait {change.seconds}"
+    :move(axis, position) => "move {instrument.axes[axis].name} {number_text(position)}"
+    :select(slot) => "slot {slot}"
+  }
+}
+
+// The name that a run's data is saved under. Its number keeps it apart from every other.
+fn label(index: Size, run: Run, experiment: Experiment) -> Text {
+  subject = match run {
+    :measurement(measurement) => "{measurement.sample.name}"
+    :background(background) => "empty-{experiment.holders[background.conditions.holder].name}"
+  }
+
+  setting = experiment.instrument.settings[run.conditions().setting].name
+  "{(index + 1).zero_pad(3)}_{subject}_{number_text(run.kelvin())}K_{setting}"
+}
+
+data PairRow is csv.Csv {
+  measurement: Text,
+  background: Text,
+  sample: Text,
+  holder: Text,
+  kelvin: Text,
+  setting: Text,
+  measurement_seconds: Int,
+  background_seconds: Int,
+}
+
+// Returns a row for each measurement, in the script's order.
+pub fn pairs(runs: [Run], experiment: Experiment) -> Text {
+  var backgrounds = Map<Conditions, Size>()
+  for index, run in runs {
+    if run is :background(background) { backgrounds[background.conditions] = index }
+  }
+
+  var table = csv.Writer.for_programs(',', :lf)
+  table.write_header<PairRow>()
+  for index, run in runs {
+    :measurement(measurement) = run else continue
+    conditions = measurement.conditions
+    partner = backgrounds.get(conditions) else panic("a plan has every measurement's background")
+    table.write_record(PairRow {
+      measurement: label(index, run, experiment),
+      background: label(partner, runs[partner], experiment),
+      sample: measurement.sample.name,
+      holder: experiment.holders[conditions.holder].name,
+      kelvin: number_text(conditions.kelvin),
+      setting: experiment.instrument.settings[conditions.setting].name,
+      measurement_seconds: measurement.seconds,
+      background_seconds: runs[partner].seconds(),
+    }) catch _ {
+      panic("text and whole numbers fit in any cell")
+    }
+  }
+
+  table.take_text()
+}
