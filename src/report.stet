@@ -1,0 +1,113 @@
+// Describes a plan for people: its timetable, and a summary of what they should know about it.
+import time
+import unicode
+import ./experiment { Experiment, Measurement, Sample }
+import ./instrument { Change, Instrument }
+import ./plan { Plan }
+import ./timeline { Stage }
+import ./units { hms, number_text }
+
+// Returns a row for each run, and then a row for each measurement that was dropped.
+pub fn timetable(plan: Plan, stages: [Stage], experiment: Experiment) -> Text {
+  var rows: List<List<Text>> = [
+    ["Run", "Starts", "Counts from", "Ends", "In the beam", "Kelvin", "Setting", "Changes"],
+  ]
+
+  for index, stage in stages { rows.push(run_row(index, stage, experiment)) }
+  runs = unicode.format_table(rows, [:right, :right, :right, :right, :left, :right])
+
+  dropped = plan.too_long.map(wanted => dropped_row(wanted, "too long even alone", experiment))
+    + plan.trimmed.map(wanted => dropped_row(wanted, "out of time", experiment))
+  if dropped.is_empty() { return runs }
+  heading: List<List<Text>> = [["Dropped", "Kelvin", "Setting", "Count", "Priority", "Why"]]
+  runs + "\n" + unicode.format_table(heading + dropped, [:left, :right, :left, :right, :right])
+}
+
+fn run_row(index: Size, stage: Stage, experiment: Experiment) -> List<Text> {
+  conditions = stage.run.conditions()
+  subject = match stage.run {
+    :measurement(measurement) => "{measurement.sample.name}"
+    :background(_) => "empty {experiment.holders[conditions.holder].name}"
+  }
+
+  [
+    "{index + 1}",
+    clock(stage.start, experiment.starts_at),
+    clock(stage.count_start(), experiment.starts_at),
+    clock(stage.end(), experiment.starts_at),
+    subject,
+    number_text(conditions.kelvin),
+    experiment.instrument.settings[conditions.setting].name,
+    stage.changes.map(change => change_text(change, experiment.instrument)).join(", "),
+  ]
+}
+
+fn dropped_row(measurement: Measurement, why: Str, experiment: Experiment) -> List<Text> {
+  [
+    measurement.sample.name,
+    number_text(measurement.conditions.kelvin),
+    experiment.instrument.settings[measurement.conditions.setting].name,
+    hms(measurement.seconds),
+    "{measurement.priority}",
+    why,
+  ]
+}
+
+fn change_text(change: Change, instrument: Instrument) -> Text {
+  what = match change.command {
+    :ramp(_, _) => "ramp"
+    :settle => "settle"
+    :move(axis, _) => "{instrument.axes[axis].name}"
+    :select(_) => "slot"
+  }
+
+  "{what} {change.seconds}s"
+}
+
+// The time of day, with the days that have passed, or else the time since the script began.
+fn clock(seconds: Int, starts_at: time.TimeOfDay?) -> Text {
+  start = starts_at else return hms(seconds)
+  since_midnight = start.ms_since_midnight() / 1000 + seconds
+  days = since_midnight / 86_400
+  time_of_day = hms(since_midnight % 86_400).pad_start(8, '0')
+  if days == 0 { time_of_day } else { "+{days}d {time_of_day}" }
+}
+
+pub fn summary(plan: Plan, stages: [Stage], experiment: Experiment) -> Text {
+  measured = plan.runs.count(run => run is :measurement(_))
+  backgrounds = plan.runs.size - measured
+  counting = plan.runs.sum(run => run.seconds())
+  total = stages.last()?.end() else 0
+  var text =
+    "Planned {measured} of {experiment.measurements.size.with_noun("measurement", "measurements")}"
+  text += ", with {backgrounds.with_noun("background", "backgrounds")}.\n"
+  text += "It takes {hms(total)} of the {hms(experiment.granted_seconds)} granted: "
+  text += "{hms(counting)} counting, and {hms(total - counting)} moving and settling.\n"
+  if not plan.too_long.is_empty() {
+    text += "Dropped {plan.too_long.size} that wouldn't fit even alone.\n"
+  }
+
+  if plan.trimmed.first() is some(first) {
+    text += "Dropped {plan.trimmed.size} for lack of time, from priority {first.priority} down.\n"
+  }
+
+  for sample in experiment.samples {
+    if heating_warning(plan, sample) is some(warning) { text += warning }
+  }
+
+  text
+}
+
+// The heating may be for another sample, and may rule out doing the dropped work on a later night.
+fn heating_warning(plan: Plan, sample: Sample) -> Text? {
+  limit = try sample.irreversible_from
+  first = try plan.runs.find_where(run => run.kelvin() >= limit)
+  hottest = try plan.runs.map(run => run.kelvin()).max()
+  lost = (plan.too_long + plan.trimmed).count(dropped => {
+    dropped.sample == sample and dropped.conditions.kelvin < hottest
+  })
+
+  warning = "Run {first + 1} heats the rack enough to change {sample.name} for good.\n"
+  if lost == 0 { return warning }
+  warning + "  So {lost} of its dropped measurements can't be made up later with this sample.\n"
+}
