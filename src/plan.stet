@@ -56,7 +56,7 @@ spec fn is_ranked(measurements: [Measurement]) -> Bool {
 }
 
 // Returns the measurements that would fit alone, and those that wouldn't. Both have the most
-// important first, and keep the file's order within a priority.
+// important first, and keep the file's order where that's a tie.
 fn rank(experiment: Experiment) -> (List<Measurement>, List<Measurement>) {
   claim is_ranked(result.0)
   claim every wanted: Measurement {
@@ -78,7 +78,18 @@ fn rank(experiment: Experiment) -> (List<Measurement>, List<Measurement>) {
     }
   }
 
-  (possible.sorted_by(wanted => wanted.priority), too_long.sorted_by(wanted => wanted.priority))
+  (
+    possible.sorted_by(wanted => importance(wanted)),
+    too_long.sorted_by(wanted => importance(wanted)),
+  )
+}
+
+// The lowest value is the most important. Within a priority, work that changes its sample for good
+// ranks last, so that the cooler work isn't lost to it and the sample may last for another night.
+fn importance(measurement: Measurement) -> (Int, Int) {
+  kelvin = measurement.conditions.kelvin
+  is_irreversible = measurement.sample.irreversible_from is some(limit) and kelvin >= limit
+  (measurement.priority, if is_irreversible { kelvin.units } else { 0 })
 }
 
 // Returns how many of the measurements fit, counting from the first, and their runs. Ordering is

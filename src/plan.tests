@@ -36,6 +36,13 @@ test "the least important goes first, and then the last in the file" {
   expect make(experiment_of(2607, wanted)).trimmed == [wanted[2], wanted[0]]
 }
 
+test "within a priority, irreversible work goes first, and the hottest before the rest" {
+  hottest = measure(1, 320, irreversible_from: 310)
+  hot = measure(1, 310, irreversible_from: 310)
+  cool = measure(1, 300, irreversible_from: 310)
+  expect make(experiment_of(2000, [hottest, hot, cool])).trimmed == [hot, hottest]
+}
+
 test "a background goes with the last measurement that needs it" {
   plan = make(experiment_of(2000, [first, measure(2, 300, setting: 1, priority: 2)]))
   expect plan.runs.map(run => run.conditions()) == [first.conditions, first.conditions]
