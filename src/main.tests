@@ -1,0 +1,80 @@
+// These tests run the real main on a simulated machine.
+import server/scenarios {
+  CommandResult, check_all_or_nothing, check_concurrent, read_file, run_command, write_file,
+}
+import ./fixtures { small_file }
+
+fn with_tool(scene: fn()) {
+  short_file = small_file.replace(`"2h"`, `"30m"`)
+  files: [(Str, [u8])] = [("night.json", small_file.bytes), ("short.json", short_file.bytes)]
+  scenarios.run(main, autostart: false, files: files, scene)
+}
+
+fn refusal(exit_code: u8, message: Str) -> CommandResult {
+  CommandResult { exit_code, stderr: "beamplan: {message}\n" }
+}
+
+fn saved(path: Str) -> Text { read_file(path) else panic("the file was saved") }
+
+test "it saves three files, and prints the summary" with scenarios {
+  with_tool(() => {
+    result = run_command("night.json plan")
+    expect result.exit_code == 0 and result.stderr == ""
+    expect result.stdout.starts_with("Planned 5 of 6 measurements, with 4 backgrounds.\n")
+    expect saved("plan/timetable.txt").starts_with(result.stdout + "\nRun ")
+    expect saved("plan/script.txt").count("\ncount ") == 9
+    expect saved("plan/pairs.csv").lines().size == 6
+  })
+}
+
+test "bad input, or too little time, saves nothing" with scenarios {
+  with_tool(() => {
+    write_file("bad.json", small_file.replace(`["slow"]`, `["fast"]`))
+    write_file("brief.json", small_file.replace(`"2h"`, `"10m"`))
+    expect run_command("gone.json plan") == refusal(2, "gone.json: no such file or folder")
+    expect run_command("bad.json plan")
+      == refusal(2, "bad.json: sample salt: there's no setting named fast")
+    expect run_command("brief.json plan")
+      == refusal(1, "no measurement fits in 0:10:00, with its background and the time to set up")
+    expect run_command("night.json").exit_code == 2
+    expect read_file("plan/script.txt") is none
+  })
+}
+
+test "an earlier plan is only replaced on request" with scenarios {
+  with_tool(() => {
+    expect run_command("night.json plan").exit_code == 0
+    before = saved("plan/script.txt")
+    expect run_command("short.json plan") == refusal(
+      3,
+      "can't save the plan: plan: it holds a plan already. To replace that, add --replace",
+    )
+    expect saved("plan/script.txt") == before
+    expect run_command("short.json plan --replace").exit_code == 0
+    expect saved("plan/script.txt").count("\ncount ") == 2
+  })
+}
+
+test "a folder that holds anything else is never replaced" with scenarios {
+  with_tool(() => {
+    expect run_command("night.json plan").exit_code == 0
+    write_file("plan/001.nxs", "data")
+    expect run_command("night.json plan --replace")
+      == refusal(3, "can't save the plan: plan: it holds 001.nxs, which isn't part of a plan")
+    expect saved("plan/001.nxs") == "data"
+  })
+}
+
+test "whatever fails, the three files are all old or all new" with scenarios {
+  with_tool(() => {
+    if each(true, false) { expect run_command("short.json plan").exit_code == 0 }
+    check_all_or_nothing("night.json plan --replace")
+  })
+}
+
+test "two commands at once don't mix their files" with scenarios {
+  // If they're both saving at the same moment, one gives way.
+  with_tool(() => {
+    check_concurrent("night.json plan --replace", "short.json plan --replace", busy: ["it's busy"])
+  })
+}
