@@ -3,6 +3,7 @@ import server/scenarios {
   CommandResult, check_all_or_nothing, check_concurrent, read_file, run_command, write_file,
 }
 import ./fixtures { small_file }
+import ./rehearsal { Night, Request }
 
 fn with_tool(scene: fn()) {
   short_file = small_file.replace(`"2h"`, `"30m"`)
@@ -76,5 +77,16 @@ test "two commands at once don't mix their files" with scenarios {
   // If they're both saving at the same moment, one gives way.
   with_tool(() => {
     check_concurrent("night.json plan --replace", "short.json plan --replace", busy: ["it's busy"])
+  })
+}
+
+test "the saved script keeps every rule when it's rehearsed" (generated: Night) with scenarios {
+  // A one-minute measurement at 280 K always fits, so there's always a script.
+  brief = Request { sample: 3, temperature: 0, setting: 0, minutes: 0, priority: 2 }
+  night = Night { ..generated, requests: generated.requests + [brief] }
+  with_tool(() => {
+    write_file("generated.json", night.file())
+    expect run_command("generated.json plan").exit_code == 0
+    night.check(saved("plan/script.txt"), saved("plan/pairs.csv"), saved("plan/timetable.txt"))
   })
 }
