@@ -78,17 +78,18 @@ pub fn summary(plan: Plan, stages: [Stage], experiment: Experiment) -> Text {
   backgrounds = plan.runs.size - measured
   counting = plan.runs.sum(run => run.seconds())
   total = stages.last()?.end() else 0
-  var text =
-    "Planned {measured} of {experiment.measurements.size.with_noun("measurement", "measurements")}"
+  var text = "Planned {measured.with_commas()} of "
+  text += experiment.measurements.size.with_noun("measurement", "measurements")
   text += ", with {backgrounds.with_noun("background", "backgrounds")}.\n"
   text += "It takes {hms(total)} of the {hms(experiment.granted_seconds)} granted: "
   text += "{hms(counting)} counting, and {hms(total - counting)} moving and settling.\n"
   if not plan.too_long.is_empty() {
-    text += "Dropped {plan.too_long.size} that wouldn't fit even alone.\n"
+    text += "Dropped {plan.too_long.size.with_commas()} that wouldn't fit even alone.\n"
   }
 
   if plan.trimmed.first() is some(first) {
-    text += "Dropped {plan.trimmed.size} for lack of time, from priority {first.priority} down.\n"
+    trimmed = plan.trimmed.size.with_commas()
+    text += "Dropped {trimmed} for lack of time, from priority {first.priority} down.\n"
   }
 
   for sample in experiment.samples {
