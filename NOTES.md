@@ -5,6 +5,7 @@
 - **Does heating reach every sample, or only the one in the beam?** We assume that all of them share one heated rack. So heating for one sample counts as heating for the others, which is safe on either kind of instrument.
 - **Does "the same settings" include the temperature?** We assume so. A background matches in holder, temperature and instrument setting.
 - **Should spare time be filled with less important work?** The spec says to drop the least important work until the plan fits, so it isn't. The one exception is a measurement that wouldn't fit even on its own. It's dropped first, and takes nothing else with it.
+- **May a sample be heated irreversibly when its cooler measurements were dropped?** It may, since the priorities are the scientist's. The summary warns that those can't be made up later.
 
 ## Rules that must always hold
 1. Each of my measurements has a background with the same holder, temperature and setting.
@@ -14,3 +15,17 @@
 5. My more important work is never dropped to make room for less important work.
 6. Everything that I asked for is either measured once or listed as dropped.
 7. The script, the timetable and the pairing table all describe the same plan.
+
+## Other rules
+- Within a priority, a sample's measurements at or above its `irreversible_from` are dropped first, hottest first. After those, the last in the file goes first. A request lists all its settings at one temperature before the next.
+- Trimming stops at a number of measurements that fits, where one more didn't in the best order that was found.
+- A combination that's asked for twice is measured twice, with one background.
+- A background may come before or after its measurements, and isn't always next to them.
+- The first run is charged for settling and for every move, even if the instrument is already there.
+- The script ends with its last count. It doesn't cool the rack, and no time is kept for that.
+- The timetable's clock ignores a change to or from summer time.
+- The same file always gives the same plan.
+- A file is refused if it has an unknown field or name, two things in one slot, two settings with the same positions, a count of no time, nothing to measure, or an `irreversible_from` that isn't above the start temperature.
+- A name has only ASCII letters, digits and `_ - . +`, and begins with a letter or a digit, so that it's one word in the script.
+- Temperatures and rates are above 0 and at most 1,000,000, with up to 3 decimals. Positions have up to 6 decimals. A time is at most 1,000,000,000 seconds.
+- The output folder's parent has to exist, and the folder can't be a link. If two commands save to it at the same moment, one fails as busy.
