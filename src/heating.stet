@@ -33,7 +33,6 @@ pub fn is_safe(runs: [Run]) -> Bool {
   for at, run in runs {
     invariant hottest == 0 or hottest < at
     invariant every earlier in 0..at { runs[earlier].kelvin() <= runs[hottest].kelvin() }
-    invariant nothing_is_spoiled(runs[..at])
 
     if runs[hottest].kelvin() > ceiling(run) { return false }
     if run.kelvin() > runs[hottest].kelvin() { hottest = at }

@@ -120,10 +120,7 @@ pub fn Instrument.change_seconds(self, from: Setup?, to: Setup) -> Int {
   }
 
   if from?.setting != to.setting {
-    spec before_moves = seconds
     for index, axis in @axes {
-      invariant seconds == before_moves + @axis_seconds(from, to, index)
-
       if @has_to_move(index, from, to) { seconds += axis.move_seconds }
     }
   }

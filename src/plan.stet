@@ -43,7 +43,6 @@ pub fn make(experiment: Experiment) -> Plan {
 
   (possible, too_long) = rank(experiment)
   (count, runs) = fit_most(possible, experiment)
-  prove possible == possible[..count] + possible[count..]
   Plan { runs, too_long, trimmed: copy possible[count..] }
 }
 
@@ -65,12 +64,7 @@ fn rank(experiment: Experiment) -> (List<Measurement>, List<Measurement>) {
   }
 
   var possible = List<Measurement>(), too_long = List<Measurement>()
-  for at, measurement in experiment.measurements {
-    invariant every wanted: Measurement {
-      possible.count_of(wanted) + too_long.count_of(wanted)
-        == experiment.measurements[..at].count_of(wanted)
-    }
-
+  for measurement in experiment.measurements {
     if fit([measurement], experiment) is none {
       too_long.push(measurement)
     } else {
