@@ -59,7 +59,7 @@ These are proved of the planned runs, for every experiment:
 - Nothing is dropped for lack of time while work of a lower priority is planned. That leaves out the measurements that were set aside as too long to fit even alone.
 
 These are only tested:
-- Reading the file and expanding its combinations, and writing the plan out as the three files. Generated experiments go through the whole command, and a separate model of the instrument rehearses each script and checks the rules above, along with the table and the timetable.
+- Reading the file and expanding its combinations, choosing the commands that set up each run, and writing the three files. Generated experiments go through the whole command, and a separate model of the instrument rehearses each script and checks the rules above, along with the table and the timetable.
 - That work which fits isn't dropped, or set aside as too long, and how long each background counts.
 - That the order is a quick one. It's found by a search, and may not be the quickest. Of 200 small plans, at least 190 get the quickest order, and none spends over 10% more on changes.
 - That a crash, a failing disk or a second command never leaves a mixture of two plans.
