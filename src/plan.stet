@@ -2,7 +2,7 @@
 import ./experiment { Experiment, Measurement }
 import ./heating { nothing_is_spoiled }
 import ./order { arrange }
-import ./runs { Run, is_paired, with_backgrounds }
+import ./runs { Run, backgrounds_suit, is_paired, with_backgrounds }
 import ./timeline { time_after, total_seconds }
 
 // `too_long` wouldn't fit even alone, and `trimmed` gave way to other work. Both have the most
@@ -12,6 +12,7 @@ pub data Plan { runs: List<Run>, too_long: List<Measurement>, trimmed: List<Meas
 // The rules that any script has to keep.
 pub spec fn is_sound(runs: [Run], experiment: Experiment) -> Bool {
   is_paired(runs)
+    and backgrounds_suit(runs, experiment.holders)
     and nothing_is_spoiled(runs)
     and time_after(runs, experiment.instrument, runs.size) <= experiment.granted_seconds
 }

@@ -47,18 +47,42 @@ pub spec fn is_paired(runs: [Run]) -> Bool {
   }
 }
 
+// No measurement under these conditions counts for longer, and one counts for just this long.
+spec fn is_longest(seconds: Int, conditions: Conditions, runs: [Run]) -> Bool {
+  (every run in runs {
+    if run.is_measurement_at(conditions) { run.seconds() <= seconds }
+  })
+    and any run in runs {
+      run.is_measurement_at(conditions) and run.seconds() == seconds
+    }
+}
+
+spec fn Run.is_measurement_at(self, conditions: Conditions) -> Bool {
+  self is :measurement(measurement) and measurement.conditions == conditions
+}
+
+// Each background is taken on the empty holder of its kind. It counts for that holder's own time,
+// or else for as long as the longest measurement that shares it.
+pub spec fn backgrounds_suit(runs: [Run], holders: [Holder]) -> Bool {
+  every run in runs {
+    if run is :background(background) {
+      holders.get(background.conditions.holder) is some(holder)
+        and background.slot == holder.slot
+        and if holder.count_seconds is some(seconds) {
+          background.seconds == seconds
+        } else {
+          is_longest(background.seconds, background.conditions, runs)
+        }
+    }
+  }
+}
+
 // Returns the measurements as runs, followed by the backgrounds that they share.
 pub fn with_backgrounds(measurements: [Measurement], holders: [Holder]) -> List<Run> {
   claim is_paired(result)
+  claim backgrounds_suit(result, holders)
   claim every measurement: Measurement {
     result.count_of(:measurement(measurement)) == measurements.count_of(measurement)
-  }
-
-  // A background is taken on the empty holder of the right kind.
-  claim every run in result {
-    if run is :background(background) {
-      holders.get(background.conditions.holder)?.slot == background.slot
-    }
   }
 
   var runs = List<Run>(), longest = Map<Conditions, Seconds>()
@@ -67,6 +91,9 @@ pub fn with_backgrounds(measurements: [Measurement], holders: [Holder]) -> List<
       longest.has(conditions) == (measurement_count(runs, conditions) > 0)
         and background_count(runs, conditions) == 0
     }
+
+    invariant every run in runs { run is :measurement(_) }
+    invariant every conditions, seconds in longest { is_longest(seconds, conditions, runs) }
 
     runs.push(:measurement(measurement))
     edit seconds = longest.get_or_insert(measurement.conditions, 0)
@@ -79,6 +106,9 @@ pub fn with_backgrounds(measurements: [Measurement], holders: [Holder]) -> List<
         and background_count(runs, other)
           == if longest.has(other) and not _rest.has(other) { 1 } else { 0 }
     }
+
+    invariant every other, most in longest { is_longest(most, other, runs) }
+    invariant backgrounds_suit(runs, holders)
 
     holder = holders[conditions.holder]
     runs.push(:background(Background {
