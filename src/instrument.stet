@@ -1,4 +1,5 @@
 // The instrument's commands, and how long each one takes.
+import ./instrument_model { State, state_after, state_at }
 import ./units { Kelvin, KelvinPerMinute, Name, Position, Seconds, Slot }
 
 // Something that moves between settings, such as the detector. A move takes the same time however
@@ -83,6 +84,14 @@ pub fn Instrument.changes(self, from: Setup?, to: Setup) -> List<Change> {
   claim result.sum(change => change.seconds) == @needed_seconds(from, to)
   claim every change in result { change.seconds >= 0 }
 
+  // Each command has the time that it needs, and they leave the instrument settled at `to`.
+  claim state_after(self, state_at(self, from), result) == state_at(self, to)
+
+  // The rack visits no other temperature on the way.
+  claim every change in result {
+    if change.command is :ramp(kelvin, _) { kelvin == to.kelvin }
+  }
+
   var changes = List<Change>()
   if from?.kelvin != to.kelvin {
     kelvin = from?.kelvin else @start
@@ -91,9 +100,16 @@ pub fn Instrument.changes(self, from: Setup?, to: Setup) -> List<Change> {
     changes.push(Change { command: :settle, seconds: @settle_seconds })
   }
 
+  spec first = state_at(self, from)
+  spec last = state_at(self, to)
   spec before_moves = changes.sum(change => change.seconds)
   for index, axis in @axes {
     invariant changes.sum(change => change.seconds) == before_moves + @axis_seconds(from, to, index)
+    invariant state_after(self, first, changes) == State {
+      ..last,
+      positions: last.positions[..index] + first.positions[index..],
+      slot: first.slot,
+    }
 
     if @has_to_move(index, from, to) {
       position = @settings[to.setting].positions[index]

@@ -24,6 +24,14 @@ pub fn Run.seconds(self) -> Seconds {
 }
 
 pub fn Run.setup(self) -> Setup {
+  // The claims about the instrument rest on this, so it's tied to what the scientist asked for.
+  claim match self {
+    :measurement(Measurement { sample, conditions, .. }) => result
+      == Setup { kelvin: conditions.kelvin, setting: conditions.setting, slot: sample.slot }
+    :background(Background { conditions, slot, .. }) => result
+      == Setup { kelvin: conditions.kelvin, setting: conditions.setting, slot }
+  }
+
   slot = match self {
     :measurement(measurement) => measurement.sample.slot
     :background(background) => background.slot

@@ -1,5 +1,6 @@
 // Lays an order of runs out in time. All times are in seconds from the start of the script.
 import ./instrument { Change, Instrument, Setup }
+import ./instrument_model { State, state_after, state_at }
 import ./runs { Run }
 
 // A run, and the changes that get the instrument ready for it.
@@ -19,6 +20,16 @@ pub spec fn time_after(runs: [Run], instrument: Instrument, count: Int) -> Int {
     + run.seconds()
 }
 
+// How the instrument stands once it has been given all the commands of these stages.
+spec fn state_after_stages(instrument: Instrument, stages: [Stage]) -> State? {
+  last = stages.last() else return state_at(instrument, none)
+  state_after(
+    instrument,
+    try state_after_stages(instrument, stages[..stages.size - 1]),
+    last.changes,
+  )
+}
+
 pub fn stages(runs: [Run], instrument: Instrument) -> List<Stage> {
   // Each run has a stage, which starts when the one before it ends and lasts as long as it needs.
   claim result.size == runs.size
@@ -29,10 +40,23 @@ pub fn stages(runs: [Run], instrument: Instrument) -> List<Stage> {
         == time_after(runs, instrument, at + 1)
   }
 
+  // However it was left, the instrument is settled as each run needs by the time that it counts.
+  claim every at, run in runs {
+    state_after_stages(instrument, result[..at + 1]) == state_at(instrument, run.setup())
+  }
+
+  // The rack only ever ramps to the temperature of the run that's next.
+  claim every stage in result {
+    every change in stage.changes {
+      if change.command is :ramp(kelvin, _) { kelvin == stage.run.kelvin() }
+    }
+  }
+
   var stages = List<Stage>(), start = 0, from: Setup? = none
   for at, run in runs {
     invariant start == time_after(runs, instrument, at)
     invariant if at == 0 { from is none } else { from == runs[at - 1].setup() }
+    invariant state_after_stages(instrument, stages) == state_at(instrument, from)
 
     stage = Stage { start, changes: instrument.changes(from, run.setup()), run }
     start = stage.end()
