@@ -41,10 +41,16 @@ pub fn is_safe(runs: [Run]) -> Bool {
   true
 }
 
+pub spec fn is_coolest_first(runs: [Run]) -> Bool {
+  every later in 0..runs.size {
+    every earlier in 0..later { runs[earlier].kelvin() <= runs[later].kelvin() }
+  }
+}
+
 // Returns an order that's always safe, though it may be slow.
 pub fn coolest_first(runs: [Run]) -> List<Run> {
   claim is_permutation(result, runs)
-  claim nothing_is_spoiled(result)
+  claim is_coolest_first(result) and nothing_is_spoiled(result)
 
   runs.sorted_by(run => run.kelvin())
 }

@@ -1,6 +1,6 @@
 // Decides what's measured in the time that was granted.
 import ./experiment { Experiment, Measurement }
-import ./heating { nothing_is_spoiled }
+import ./heating { coolest_first, is_coolest_first, nothing_is_spoiled }
 import ./order { arrange }
 import ./runs { Run, backgrounds_suit, is_paired, with_backgrounds }
 import ./timeline { time_after, total_seconds }
@@ -24,6 +24,15 @@ spec fn measures(runs: [Run], measurements: [Measurement]) -> Bool {
   }
 }
 
+// These have just the backgrounds that they need, and take too long when they go from the coolest
+// to the hottest. That's the plain order, and a search may have missed a quicker one.
+spec fn overruns(runs: [Run], experiment: Experiment) -> Bool {
+  is_paired(runs)
+    and backgrounds_suit(runs, experiment.holders)
+    and is_coolest_first(runs)
+    and time_after(runs, experiment.instrument, runs.size) > experiment.granted_seconds
+}
+
 pub fn make(experiment: Experiment) -> Plan {
   claim is_sound(result.runs, experiment)
 
@@ -39,6 +48,17 @@ pub fn make(experiment: Experiment) -> Plan {
   claim every kept: Measurement {
     if result.runs.count_of(:measurement(kept)) > 0 {
       every dropped in result.trimmed { kept.priority <= dropped.priority }
+    }
+  }
+
+  // Work is only trimmed if the plan overruns with just the most important of it added.
+  claim is_ranked(result.trimmed)
+  claim if result.trimmed.first() is some(next) {
+    any longer: List<Run> {
+      overruns(longer, experiment) and every wanted: Measurement {
+        longer.count_of(:measurement(wanted))
+          == result.runs.count_of(:measurement(wanted)) + Int(wanted == next)
+      }
     }
   }
 
@@ -87,6 +107,10 @@ fn importance(measurement: Measurement) -> (Int, Int) {
   (measurement.priority, if is_irreversible { kelvin.units } else { 0 })
 }
 
+spec fn are_too_many(measurements: [Measurement], experiment: Experiment) -> Bool {
+  any runs: List<Run> { measures(runs, measurements) and overruns(runs, experiment) }
+}
+
 // Returns how many of the measurements fit, counting from the first, and their runs. Ordering is
 // too slow to repeat for each one that's dropped, so this is a binary search.
 fn fit_most(measurements: [Measurement], experiment: Experiment) -> (Size, List<Run>) {
@@ -95,6 +119,7 @@ fn fit_most(measurements: [Measurement], experiment: Experiment) -> (Size, List<
 
   // It only stops where one more wouldn't fit.
   claim result.0 == measurements.size or fit(measurements[..result.0 + 1], experiment) is none
+  claim result.0 == measurements.size or are_too_many(measurements[..result.0 + 1], experiment)
 
   if fit(measurements, experiment) is some(runs) { return (measurements.size, runs) }
   var enough: Size = 0, too_many = measurements.size, best = List<Run>()
@@ -114,8 +139,13 @@ fn fit_most(measurements: [Measurement], experiment: Experiment) -> (Size, List<
 // out afresh each time, so trimming can't separate one from its measurements.
 fn fit(measurements: [Measurement], experiment: Experiment) -> List<Run>? {
   claim if result is some(runs) { is_sound(runs, experiment) and measures(runs, measurements) }
+  claim if result is none { are_too_many(measurements, experiment) }
 
   unordered = with_backgrounds(measurements, experiment.holders)
+  spec plain_order = coolest_first(unordered)
+  prove measures(plain_order, measurements)
+  prove is_paired(plain_order) and backgrounds_suit(plain_order, experiment.holders)
+  prove plain_order.sum(run => run.seconds()) == unordered.sum(run => run.seconds())
 
   // No order can help if the counting alone takes too long.
   if unordered.sum(run => run.seconds()) > experiment.granted_seconds { return none }

@@ -12,6 +12,8 @@ pub fn Stage.end(self) -> Int { @count_start() + @run.seconds() }
 
 // The time at which the first `count` runs are over, with every change and every count.
 pub spec fn time_after(runs: [Run], instrument: Instrument, count: Int) -> Int {
+  claim if 0 <= count <= runs.size { result >= runs[..count].sum(run => run.seconds()) }
+
   if not (0 < count <= runs.size) { return 0 }
   run = runs[count - 1]
   from: Setup? = if count == 1 { none } else { runs[count - 2].setup() }
