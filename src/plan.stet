@@ -1,8 +1,13 @@
 // Decides what's measured in the time that was granted.
+part proofs/plan
+
 import ./experiment { Experiment, Measurement }
 import ./heating { coolest_first, is_coolest_first, nothing_is_spoiled }
+import ./instrument { Setup }
 import ./order { arrange }
-import ./runs { Run, backgrounds_suit, is_paired, with_backgrounds }
+import ./runs {
+  Run, background_count, backgrounds_suit, is_paired, measurement_count, with_backgrounds,
+}
 import ./timeline { time_after, total_seconds }
 
 // `too_long` wouldn't fit even alone, and `trimmed` gave way to other work. Both have the most
@@ -33,6 +38,22 @@ spec fn overruns(runs: [Run], experiment: Experiment) -> Bool {
     and time_after(runs, experiment.instrument, runs.size) > experiment.granted_seconds
 }
 
+// The time to set up for this measurement and count it, and then to put its empty holder in the
+// beam and count that.
+spec fn seconds_alone(measurement: Measurement, experiment: Experiment) -> Int {
+  Measurement { sample, conditions, seconds, .. } = measurement
+  holder = experiment.holders.get(conditions.holder) else return 0
+  setup = Setup { kelvin: conditions.kelvin, setting: conditions.setting, slot: sample.slot }
+  experiment.instrument.needed_seconds(none, setup)
+    + seconds
+    + (if holder.slot == sample.slot { 0 } else { experiment.instrument.slot_seconds })
+    + (holder.count_seconds else seconds)
+}
+
+spec fn fits_alone(measurement: Measurement, experiment: Experiment) -> Bool {
+  seconds_alone(measurement, experiment) <= experiment.granted_seconds
+}
+
 pub fn make(experiment: Experiment) -> Plan {
   claim is_sound(result.runs, experiment)
 
@@ -51,6 +72,11 @@ pub fn make(experiment: Experiment) -> Plan {
     }
   }
 
+  // Only what wouldn't fit alone is set aside. If anything else is left, something is measured.
+  claim every wanted in result.too_long { not fits_alone(wanted, experiment) }
+  claim every wanted in result.trimmed { fits_alone(wanted, experiment) }
+  claim if result.runs.is_empty() { result.trimmed.is_empty() }
+
   // Work is only trimmed if the plan overruns with just the most important of it added.
   claim is_ranked(result.trimmed)
   claim if result.trimmed.first() is some(next) {
@@ -64,6 +90,14 @@ pub fn make(experiment: Experiment) -> Plan {
 
   (possible, too_long) = rank(experiment)
   (count, runs) = fit_most(possible, experiment)
+  prove if count == 0 { possible.is_empty() } by {
+    if possible.first() is some(first) {
+      alone_in_any_order(first, experiment)
+      prove possible[..1] == [first]
+    }
+  }
+
+  prove if count > 0 { runs.count_of(:measurement(possible[..count][0])) > 0 }
   Plan { runs, too_long, trimmed: copy possible[count..] }
 }
 
@@ -79,6 +113,8 @@ spec fn is_ranked(measurements: [Measurement]) -> Bool {
 // important first, and keep the file's order where that's a tie.
 fn rank(experiment: Experiment) -> (List<Measurement>, List<Measurement>) {
   claim is_ranked(result.0)
+  claim every wanted in result.0 { fits_alone(wanted, experiment) }
+  claim every wanted in result.1 { not fits_alone(wanted, experiment) }
   claim every wanted: Measurement {
     result.0.count_of(wanted) + result.1.count_of(wanted)
       == experiment.measurements.count_of(wanted)
@@ -86,6 +122,7 @@ fn rank(experiment: Experiment) -> (List<Measurement>, List<Measurement>) {
 
   var possible = List<Measurement>(), too_long = List<Measurement>()
   for measurement in experiment.measurements {
+    proof alone_in_any_order(measurement, experiment)
     if fit([measurement], experiment) is none {
       too_long.push(measurement)
     } else {

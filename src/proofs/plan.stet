@@ -1,0 +1,32 @@
+// The lemmas behind the claims about a measurement that is too long to fit alone.
+part of plan
+
+// A measurement and its background take the same time, whichever goes first.
+proof fn alone_in_any_order(measurement: Measurement, experiment: Experiment) {
+  claim every runs: List<Run> {
+    if measures(runs, [measurement])
+        and is_paired(runs)
+        and backgrounds_suit(runs, experiment.holders) {
+      time_after(runs, experiment.instrument, runs.size) == seconds_alone(measurement, experiment)
+    }
+  } by {
+    time_alone(runs, measurement, experiment)
+  }
+}
+
+proof fn time_alone(runs: [Run], measurement: Measurement, experiment: Experiment) {
+  require measures(runs, [measurement]), is_paired(runs), backgrounds_suit(runs, experiment.holders)
+  claim time_after(runs, experiment.instrument, runs.size) == seconds_alone(measurement, experiment)
+
+  conditions = measurement.conditions
+  prove runs.count_of(:measurement(measurement)) == 1
+  prove every run in runs {
+    if run is :measurement(other) { other == measurement }
+  }
+
+  prove every run in runs { run.conditions() == conditions }
+  prove measurement_count(runs, conditions) == 1
+  prove background_count(runs, conditions) == 1
+  prove runs.size == 2
+  prove (runs[0] is :measurement(_)) != (runs[1] is :measurement(_))
+}
