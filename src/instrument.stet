@@ -144,3 +144,17 @@ pub fn Instrument.change_seconds(self, from: Setup?, to: Setup) -> Int {
   if from?.slot != to.slot { seconds += @slot_seconds }
   seconds
 }
+
+// Setting up by way of another setup is never quicker than going straight there.
+pub proof fn no_shortcut(instrument: Instrument, via: Setup, to: Setup) {
+  claim instrument.needed_seconds(none, to)
+    <= instrument.needed_seconds(none, via) + instrument.needed_seconds(via, to)
+
+  prove every count in 0..=instrument.axes.size {
+    instrument.axis_seconds(none, to, count) == instrument.axis_seconds(none, via, count)
+  }
+
+  prove instrument.ramp_seconds(instrument.start, to.kelvin)
+    <= instrument.ramp_seconds(instrument.start, via.kelvin)
+      + instrument.ramp_seconds(via.kelvin, to.kelvin)
+}

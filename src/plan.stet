@@ -8,7 +8,7 @@ import ./order { arrange }
 import ./runs {
   Run, background_count, backgrounds_suit, is_paired, measurement_count, with_backgrounds,
 }
-import ./timeline { time_after, total_seconds }
+import ./timeline { time_after, time_of_two, total_seconds }
 
 // `too_long` wouldn't fit even alone, and `trimmed` gave way to other work. Both have the most
 // important first.
@@ -76,6 +76,15 @@ pub fn make(experiment: Experiment) -> Plan {
   claim every wanted in result.too_long { not fits_alone(wanted, experiment) }
   claim every wanted in result.trimmed { fits_alone(wanted, experiment) }
   claim if result.runs.is_empty() { result.trimmed.is_empty() }
+
+  // No plan at all could have measured what's set aside, whatever else it held and in any order.
+  claim every wanted in result.too_long {
+    every other: List<Run> {
+      if other.has(:measurement(wanted)) { not is_sound(other, experiment) }
+    }
+  } by {
+    company_saves_no_time(other, wanted, experiment)
+  }
 
   // Work is only trimmed if the plan overruns with just the most important of it added.
   claim is_ranked(result.trimmed)

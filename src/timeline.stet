@@ -1,5 +1,7 @@
 // Lays an order of runs out in time. All times are in seconds from the start of the script.
-import ./instrument { Change, Instrument, Setup }
+part proofs/timeline
+
+import ./instrument { Change, Instrument, Setup, no_shortcut }
 import ./instrument_model { State, state_after, state_at }
 import ./runs { Run }
 

@@ -30,3 +30,19 @@ proof fn time_alone(runs: [Run], measurement: Measurement, experiment: Experimen
   prove runs.size == 2
   prove (runs[0] is :measurement(_)) != (runs[1] is :measurement(_))
 }
+
+// Whatever else is planned, a measurement needs at least the time that it would need alone.
+proof fn company_saves_no_time(runs: [Run], measurement: Measurement, experiment: Experiment) {
+  claim if is_sound(runs, experiment) and runs.has(:measurement(measurement)) {
+    fits_alone(measurement, experiment)
+  }
+
+  if not is_sound(runs, experiment) { return }
+  at = runs.find_where(run => run is :measurement(found) and found == measurement) else return
+  conditions = measurement.conditions
+  prove measurement_count(runs, conditions) > 0
+  prove background_count(runs, conditions) == 1
+  partner =
+    runs.find_where(run => run is :background(found) and found.conditions == conditions) else return
+  time_of_two(runs, experiment.instrument, min(at, partner), max(at, partner))
+}
