@@ -53,6 +53,19 @@ fn save(folder: Path, documents: output.Documents, replace: Bool) {
 }
 
 fn run(options: Options) {
+  // All three files are written from the one plan that's proved, for the experiment that was read.
+  claim before save(_, documents, _) {
+    any read_experiment(_) returned experiment {
+      chosen = plan.make(experiment)
+      stages = timeline.stages(chosen.runs, experiment.instrument)
+      documents.script == script.script(stages, experiment)
+        and documents.pairs == script.pairs(chosen.runs, experiment)
+        and documents.timetable.ends_with(report.timetable(chosen, stages, experiment))
+    }
+  }
+
+  claim never uses files except [read_experiment, save]
+
   experiment = read_experiment(options.experiment.path())
   chosen = plan.make(experiment)
   if chosen.runs.is_empty() {

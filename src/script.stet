@@ -49,19 +49,35 @@ data PairRow is csv.Csv {
   background_seconds: Int,
 }
 
-// Returns a row for each measurement, in the script's order.
-pub fn pairs(runs: [Run], experiment: Experiment) -> Text {
+spec fn is_background_at(runs: [Run], index: Int, conditions: Conditions) -> Bool {
+  runs.get(index) is some(:background(background)) and background.conditions == conditions
+}
+
+// Returns the index of each run's background. That's the run itself if it's a background.
+fn partners(runs: [Run]) -> List<Size> {
+  claim result.size == runs.size
+  claim every index, partner in result { is_background_at(runs, partner, runs[index].conditions()) }
+
   var backgrounds = Map<Conditions, Size>()
   for index, run in runs {
+    invariant every conditions, at in backgrounds { is_background_at(runs, at, conditions) }
+
     if run is :background(background) { backgrounds[background.conditions] = index }
   }
 
+  runs.map(run => {
+    backgrounds.get(run.conditions()) else panic("a plan has every measurement's background")
+  })
+}
+
+// Returns a row for each measurement, in the script's order.
+pub fn pairs(runs: [Run], experiment: Experiment) -> Text {
   var table = csv.Writer.for_programs(',', :lf)
   table.write_header<PairRow>()
-  for index, run in runs {
+  for index, partner in partners(runs) {
+    run = runs[index]
     :measurement(measurement) = run else continue
     conditions = measurement.conditions
-    partner = backgrounds.get(conditions) else panic("a plan has every measurement's background")
     table.write_record(PairRow {
       measurement: label(index, run, experiment),
       background: label(partner, runs[partner], experiment),
