@@ -46,6 +46,12 @@ data MeasureEntry {
     not settings.is_empty(), "needs at least one setting"
 
 pub fn parse(text: Str) -> Experiment {
+  claim if succeeds {
+    every wanted in result.measurements {
+      is_well_placed(wanted.sample, result.instrument.start, result.holders)
+    }
+  }
+
   file = decode(text)
   check_slots(file)
   instrument = read_instrument(file)
@@ -57,10 +63,19 @@ pub fn parse(text: Str) -> Experiment {
 
   var samples = List<Sample>(), measurements = List<Measurement>()
   for name, entry in file.samples {
+    invariant every wanted in measurements {
+      is_well_placed(wanted.sample, instrument.start, holders)
+    }
+
     sample = read_sample(name, entry, instrument.start)
+    prove is_well_placed(sample, instrument.start, holders)
     holder = holders.find_where(holder => holder.name == entry.holder)
       else fail Invalid { message: "sample {name}: there's no holder named {entry.holder}" }
     for request in entry.measure {
+      invariant every wanted in measurements {
+        is_well_placed(wanted.sample, instrument.start, holders)
+      }
+
       measurements.append(expand(request, sample, holder, instrument.settings))
     }
 
@@ -78,6 +93,13 @@ pub fn parse(text: Str) -> Experiment {
   }
 }
 
+// The rules on heating and backgrounds take it that a sample doesn't start out spoiled, and isn't
+// in the slot of a holder that's meant to be empty.
+spec fn is_well_placed(sample: Sample, start: Kelvin, holders: [Holder]) -> Bool {
+  (if sample.irreversible_from is some(limit) { start < limit } else { true })
+    and every holder in holders { holder.slot != sample.slot }
+}
+
 fn decode(text: Str) -> ExperimentEntry {
   // A strict reader matters here: a misspelled `irreversible_from` would otherwise ruin a sample.
   json.decode_strict<ExperimentEntry>(text) catch e {
@@ -87,13 +109,32 @@ fn decode(text: Str) -> ExperimentEntry {
 }
 
 fn check_slots(file: ExperimentEntry) {
+  claim if succeeds {
+    every _, holder in file.holders {
+      every _, sample in file.samples { holder.slot != sample.slot }
+    }
+  }
+
   holders = file.holders.map((name, entry) => (entry.slot, "holder {name}"))
   samples = file.samples.map((name, entry) => (entry.slot, "sample {name}"))
   var occupants = Map<Slot, Text>()
-  for (slot, occupant) in holders + samples {
+  places = holders + samples
+  for at, (slot, occupant) in places {
+    invariant every earlier in 0..at { occupants.has(places[earlier].0) }
+    invariant every later in 0..at {
+      every earlier in 0..later { places[earlier].0 != places[later].0 }
+    }
+
     if occupants.put(slot, occupant) is some(other) {
       fail Invalid { message: "{other} and {occupant} are both in slot {slot}" }
     }
+  }
+
+  prove every i, holder in file.holders.entry_list() {
+    every j, sample in file.samples.entry_list() { holder.value.slot != sample.value.slot }
+  } by {
+    prove places[i].0 == holder.value.slot
+    prove places[file.holders.size + j].0 == sample.value.slot
   }
 }
 
@@ -145,6 +186,15 @@ fn read_sample(name: Name, entry: SampleEntry, start: Kelvin) -> Sample {
   Sample { name, slot: entry.slot, irreversible_from: entry.irreversible_from }
 }
 
+// Each of the temperatures with each of the settings' names.
+spec fn combinations(temperatures: [Kelvin], names: [Name]) -> [(Kelvin, Name?)] {
+  temperatures.flat_map(kelvin => names.map(name => (kelvin, some(name))))
+}
+
+spec fn combination(measurement: Measurement, settings: [Setting]) -> (Kelvin, Name?) {
+  (measurement.conditions.kelvin, settings.get(measurement.conditions.setting)?.name)
+}
+
 // Returns a measurement for each of the request's settings at each of its temperatures.
 fn expand(
   request: MeasureEntry,
@@ -152,15 +202,40 @@ fn expand(
   holder: Size,
   settings: [Setting],
 ) -> List<Measurement> {
+  claim if succeeds {
+    result.map(made => combination(made, settings))
+      == combinations(request.kelvin, request.settings)
+  }
+
+  claim if succeeds {
+    every made in result {
+      made.sample == sample
+        and made.conditions.holder == holder
+        and made.seconds == request.count.seconds
+        and made.priority == request.priority
+    }
+  }
+
   indexes = request.settings.map(name => {
     settings.find_where(setting => setting.name == name)
       else fail Invalid { message: "sample {sample.name}: there's no setting named {name}" }
   })
 
-  request.kelvin.flat_map(kelvin => indexes.map(setting => Measurement {
-    sample,
-    conditions: Conditions { holder, kelvin, setting },
-    seconds: request.count.seconds,
-    priority: request.priority,
-  }))
+  var measurements = List<Measurement>()
+  for done, kelvin in request.kelvin {
+    invariant measurements.map(made => combination(made, settings))
+      == combinations(request.kelvin[..done], request.settings)
+
+    row = indexes.map(setting => Measurement {
+      sample,
+      conditions: Conditions { holder, kelvin, setting },
+      seconds: request.count.seconds,
+      priority: request.priority,
+    })
+
+    prove row.map(made => combination(made, settings)) == combinations([kelvin], request.settings)
+    measurements.append(row)
+  }
+
+  measurements
 }
