@@ -3,7 +3,8 @@ import server/scenarios {
   CommandResult, check_all_or_nothing, check_concurrent, read_file, run_command, write_file,
 }
 import ./fixtures { small_file }
-import ./rehearsal { Night, Request }
+import ./night { Night, Request }
+import ./rehearsal
 
 fn with_tool(scene: fn()) {
   short_file = small_file.replace(`"2h"`, `"30m"`)
@@ -80,13 +81,25 @@ test "two commands at once don't mix their files" with scenarios {
   })
 }
 
+fn plan_and_rehearse(night: Night) {
+  write_file("generated.json", night.file())
+  result = run_command("generated.json plan --replace")
+  if not night.wanted().any(wanted => rehearsal.fits_alone(night, wanted)) {
+    expect result.exit_code == 1
+    return
+  }
+
+  expect result.exit_code == 0
+  rehearsal.check(
+    night,
+    saved("plan/script.txt"),
+    saved("plan/pairs.csv"),
+    saved("plan/timetable.txt"),
+  )
+}
+
 test "the saved script keeps every rule when it's rehearsed" (generated: Night) with scenarios {
-  // A one-minute measurement at 280 K always fits, so there's always a script.
-  brief = Request { sample: 3, temperature: 0, setting: 0, minutes: 0, priority: 2 }
-  night = Night { ..generated, requests: generated.requests + [brief] }
-  with_tool(() => {
-    write_file("generated.json", night.file())
-    expect run_command("generated.json plan").exit_code == 0
-    night.check(saved("plan/script.txt"), saved("plan/pairs.csv"), saved("plan/timetable.txt"))
-  })
+  // A one-minute measurement at 280 K nearly always fits, so that there's a script to rehearse.
+  brief = Request { sample: 3, temperatures: [0], settings: [0], minutes: 0, priority: 2 }
+  with_tool(() => plan_and_rehearse(Night { ..generated, requests: generated.requests + [brief] }))
 }
