@@ -4,6 +4,7 @@ import server/scenarios {
 }
 import ./fixtures { small_file }
 import ./night { Night, Request }
+import ./paperwork
 import ./rehearsal
 
 fn with_tool(scene: fn()) {
@@ -90,12 +91,12 @@ fn plan_and_rehearse(night: Night) {
   }
 
   expect result.exit_code == 0
-  rehearsal.check(
-    night,
-    saved("plan/script.txt"),
-    saved("plan/pairs.csv"),
-    saved("plan/timetable.txt"),
-  )
+  script = saved("plan/script.txt")
+  counts = rehearsal.rehearse(night, script)
+  rehearsal.check_rules(night, counts)
+  paperwork.check_script(night, counts, script)
+  paperwork.check_pairs(counts, saved("plan/pairs.csv"))
+  paperwork.check_timetable(night, counts, result.stdout, saved("plan/timetable.txt"))
 }
 
 test "the saved script keeps every rule when it's rehearsed" (generated: Night) with scenarios {

@@ -5,18 +5,20 @@ import ./night {
 }
 
 // How things really stood during a count. `hottest` is the most that the rack had reached, in
-// thousandths of a kelvin.
-data Count {
+// thousandths of a kelvin. `start` is when the changes before it began.
+pub data Count {
   label: Text,
   slot: Int,
   kelvin: Text,
   hottest: Int,
   setting: Text,
   seconds: Int,
+  start: Int,
   end: Int,
+  changes: List<(Text, Int)>,
 }
 
-fn Count.is_background(self) -> Bool { @slot >= sample_count }
+pub fn Count.is_background(self) -> Bool { @slot >= sample_count }
 
 fn number(word: Str) -> Int {
   word.to_int() else panic("the script has a whole number here")
@@ -31,37 +33,42 @@ fn ramp_seconds(night: Night, from: Str, to: Str) -> Int {
   ((thousandths(to) - thousandths(from)).abs() * 60 + per_minute - 1) / per_minute
 }
 
-fn rehearse(night: Night, script: Str) -> List<Count> {
-  var counts = List<Count>(), now = 0, slot = -1, positions: (Text, Text) = ("", "")
-  var kelvin = night.start_kelvin(), hottest = thousandths(kelvin), settled_at = Int.max_value()
+pub fn rehearse(night: Night, script: Str) -> List<Count> {
+  var counts = List<Count>(), changes = List<(Text, Int)>()
+  var slot = -1, positions: (Text, Text) = ("", "")
+  var kelvin = night.start_kelvin(), hottest = thousandths(kelvin), waited = 0
   for line in script.lines() {
     match line.words().list() {
       [] | ["#", ..] => {}
       ["ramp", target, per_minute] => {
         expect per_minute == rate(night, kelvin, target)
-        now += ramp_seconds(night, kelvin, target)
+        changes.push(("ramp", ramp_seconds(night, kelvin, target)))
         kelvin = target
         hottest = max(hottest, thousandths(kelvin))
-        settled_at = now + settle_seconds
+        waited = 0
       }
-      ["wait", seconds] => now += number(seconds)
+      ["wait", seconds] => {
+        changes.push(("settle", number(seconds)))
+        waited += number(seconds)
+      }
       ["move", "detector", to] => {
+        changes.push(("detector", night.detector_seconds()))
         positions.0 = to
-        now += night.detector_seconds()
       }
       ["move", "chopper", to] => {
+        changes.push(("chopper", chopper_seconds))
         positions.1 = to
-        now += chopper_seconds
       }
       ["slot", to] => {
+        changes.push(("slot", night.slot_seconds()))
         slot = number(to)
-        now += night.slot_seconds()
       }
       ["count", seconds, label] => {
-        expect now >= settled_at and slot >= 0
+        expect waited == settle_seconds and slot >= 0
+        expect not counts.is_empty() or changes.any(change => change.0 == "ramp")
         (setting, _) = settings.first_where(setting => setting.1 == positions)
           else panic("it counts at one of the settings")
-        now += number(seconds)
+        start = counts.last()?.end else 0
         counts.push(Count {
           label,
           slot,
@@ -69,13 +76,17 @@ fn rehearse(night: Night, script: Str) -> List<Count> {
           hottest,
           setting,
           seconds: number(seconds),
-          end: now,
+          start,
+          end: start + changes.sum(change => change.1) + number(seconds),
+          changes: replace(edit changes, []),
         })
       }
       else => panic("the instrument doesn't know this command")
     }
   }
 
+  // Anything after the last count would take time that nothing accounts for.
+  expect changes.is_empty()
   counts
 }
 
@@ -88,8 +99,7 @@ pub fn fits_alone(night: Night, wanted: Wanted) -> Bool {
   setting_up + 2 * night.slot_seconds() + wanted.seconds + background <= night.granted()
 }
 
-pub fn check(night: Night, script: Str, pairs: Str, timetable: Str) {
-  counts = rehearse(night, script)
+pub fn check_rules(night: Night, counts: [Count]) {
   expect counts.all(count => count.end <= night.granted())
   for count in counts {
     if limit_of(count.slot) is some(limit) {
@@ -98,11 +108,9 @@ pub fn check(night: Night, script: Str, pairs: Str, timetable: Str) {
   }
 
   check_backgrounds(night, counts)
-  check_pairs(counts, pairs)
-  check_timetable(night, counts, timetable)
 }
 
-fn Count.is_background_of(self, measured: Count) -> Bool {
+pub fn Count.is_background_of(self, measured: Count) -> Bool {
   not measured.is_background()
     and @slot == sample_count + measured.slot % 2
     and @kelvin == measured.kelvin
@@ -119,64 +127,4 @@ fn check_backgrounds(night: Night, counts: [Count]) {
       expect counts.count(empty => empty.is_background_of(count)) == 1
     }
   }
-}
-
-fn check_pairs(counts: [Count], pairs: Str) {
-  by_label = Map.of(counts, count => (count.label, count))
-  expect by_label.size == counts.size
-  rows = pairs.lines()[1..].map(line => line.split(',').map(cell => copy cell))
-  expect rows.map(row => row[0])
-    == counts.filter(count => not count.is_background()).map(count => count.label)
-  for row in rows {
-    measured = by_label.get(row[0]) else panic("the script has this measurement")
-    empty = by_label.get(row[1]) else panic("the script has this background")
-    expect empty.is_background_of(measured)
-  }
-}
-
-fn read_hms(text: Str) -> Int {
-  [hours, minutes, seconds] = text.split(':').list() else panic("a time has three parts")
-  number(hours) * 3600 + number(minutes) * 60 + number(seconds)
-}
-
-// The seconds since the script began, at a time in the timetable.
-fn read_clock(night: Night, text: Str) -> Int {
-  (_, start) = night.clock_start() else return read_hms(text)
-  (days, some(time)) = text.cut_text("d ") else return read_hms(text) - start
-  number(days) * 86_400 + read_hms(time) - start
-}
-
-// Two or more spaces come between the cells of a row.
-fn cells(line: Str) -> List<Text> {
-  line.split_text("  ").map(cell => copy cell.trim()).filter(cell => not cell.is_empty())
-}
-
-fn check_timetable(night: Night, counts: [Count], timetable: Str) {
-  // Taking out what was dropped has to leave just what was measured.
-  var kept = night.wanted(), ends = List<Int>(), trimmed = List<Wanted>()
-  for line in timetable.lines() {
-    match cells(line) {
-      [run, _, _, end, ..] if run.to_int() is not none => ends.push(read_clock(night, end))
-      [name, kelvin, setting, time, priority, why] if name.strip_prefix("s") is some(slot) => {
-        dropped = Wanted {
-          slot: number(slot),
-          kelvin,
-          setting,
-          seconds: read_hms(time),
-          priority: number(priority),
-        }
-
-        _ = kept.remove(kept.find(dropped) else panic("what was dropped was asked for"))
-        expect why == if fits_alone(night, dropped) { "out of time" } else { "too long even alone" }
-        if why == "out of time" { trimmed.push(dropped) }
-      }
-      else => {}
-    }
-  }
-
-  measured = counts.filter(count => not count.is_background())
-  expect measured.map(count => (count.slot, count.kelvin, count.setting, count.seconds)).sorted()
-    == kept.map(work => (work.slot, work.kelvin, work.setting, work.seconds)).sorted()
-  expect kept.all(work => trimmed.all(dropped => work.priority <= dropped.priority))
-  expect ends == counts.map(count => count.end)
 }
