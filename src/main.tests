@@ -104,3 +104,33 @@ test "the saved script keeps every rule when it's rehearsed" (generated: Night) 
   brief = Request { sample: 3, temperatures: [0], settings: [0], minutes: 0, priority: 2 }
   with_tool(() => plan_and_rehearse(Night { ..generated, requests: generated.requests + [brief] }))
 }
+
+// It has 45 minutes, from 270 K, and heats at 7 K a minute.
+fn short_night(requests: [Request]) -> Night {
+  Night {
+    minutes: 0,
+    starts_at: 0,
+    start: 0,
+    rates: 0,
+    detector: 0,
+    slot_change: 0,
+    holder_counts: 0,
+    requests: copy requests,
+  }
+}
+
+test "a thousand dropped measurements are all accounted for" with scenarios {
+  hot = Request { sample: 2, temperatures: [5], settings: [0], minutes: 9, priority: 0 }
+  cool = Request {
+    sample: 0,
+    temperatures: [0, 1, 2],
+    settings: [0, 1, 2],
+    minutes: 9,
+    priority: 1,
+  }
+
+  with_tool(() => {
+    plan_and_rehearse(short_night(List.filled(112, cool) + [hot]))
+    expect saved("plan/timetable.txt").contains("So 1,008 of its dropped measurements")
+  })
+}

@@ -66,16 +66,17 @@ fn summary(night: Night, counts: [Count], dropped: Dropped) -> Text {
   counting = counts.sum(count => count.seconds)
   total = counts[counts.size - 1].end
   asked = night.wanted().size.with_noun("measurement", "measurements")
-  var text = "Planned {counts.size - backgrounds} of {asked}, "
+  var text = "Planned {(counts.size - backgrounds).with_commas()} of {asked}, "
   text += "with {backgrounds.with_noun("background", "backgrounds")}.\n"
   text += "It takes {hms(total)} of the {hms(night.granted())} granted: "
   text += "{hms(counting)} counting, and {hms(total - counting)} moving and settling.\n"
   if not dropped.too_long.is_empty() {
-    text += "Dropped {dropped.too_long.size} that wouldn't fit even alone.\n"
+    text += "Dropped {dropped.too_long.size.with_commas()} that wouldn't fit even alone.\n"
   }
 
   if dropped.trimmed.map(work => work.priority).min() is some(priority) {
-    text += "Dropped {dropped.trimmed.size} for lack of time, from priority {priority} down.\n"
+    trimmed = dropped.trimmed.size.with_commas()
+    text += "Dropped {trimmed} for lack of time, from priority {priority} down.\n"
   }
 
   text + List.filled_by(sample_count, slot => heating_warning(slot, counts, dropped)).join("")
@@ -90,7 +91,8 @@ fn heating_warning(slot: Int, counts: [Count], dropped: Dropped) -> Text {
 
   warning = "Run {index + 1} heats the rack enough to change s{slot} for good.\n"
   if lost == 0 { return warning }
-  warning + "  So {lost} of its dropped measurements can't be made up later with this sample.\n"
+  count = lost.with_commas()
+  warning + "  So {count} of its dropped measurements can't be made up later with this sample.\n"
 }
 
 fn clock(night: Night, seconds: Int) -> Text {

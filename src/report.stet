@@ -110,5 +110,6 @@ fn heating_warning(plan: Plan, sample: Sample) -> Text? {
 
   warning = "Run {first + 1} heats the rack enough to change {sample.name} for good.\n"
   if lost == 0 { return warning }
-  warning + "  So {lost} of its dropped measurements can't be made up later with this sample.\n"
+  count = lost.with_commas()
+  warning + "  So {count} of its dropped measurements can't be made up later with this sample.\n"
 }
