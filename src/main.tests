@@ -134,3 +134,42 @@ test "a thousand dropped measurements are all accounted for" with scenarios {
     expect saved("plan/timetable.txt").contains("So 1,008 of its dropped measurements")
   })
 }
+
+test "a measurement that needs the night's last second is planned" with scenarios {
+  // Ramping to 280 K takes 86 s, settling 100 s, the chopper 30 s, and each count 1200 s.
+  only = Request { sample: 2, temperatures: [0], settings: [0], minutes: 19, priority: 0 }
+  file = short_night([only]).file()
+  with_tool(() => {
+    write_file("enough.json", file.replace(`"2700s"`, `"2616s"`))
+    write_file("short.json", file.replace(`"2700s"`, `"2615s"`))
+    expect run_command("short.json plan").exit_code == 1
+    expect run_command("enough.json plan").stdout
+      .contains("It takes 0:43:36 of the 0:43:36 granted")
+  })
+}
+
+test "a file at the ends of every range, and with no axes, is planned exactly" with scenarios {
+  file = """
+    \{"granted": "1000000000s", "slot_change": "0s", "axes": \{}, "settings": \{"a": \{}},
+     "temperature": \{"start": 0.001, "heating_per_minute": 1000000, "cooling_per_minute": 0.001,
+                     "settle": "0s"},
+     "holders": \{"can": \{"slot": 0, "count": "1s"}},
+     "samples": \{"s": \{"slot": 9223372036854775807, "holder": "can", "irreversible_from": 1000000,
+       "measure": [
+         \{"kelvin": [1000000], "settings": ["a"], "count": "999999937s", "priority": 1},
+         \{"kelvin": [0.001], "settings": ["a"], "count": "1s", "priority": 9223372036854775807},
+         \{"kelvin": [0.001], "settings": ["a"], "count": "1000000000s", "priority": 1}
+       ]}}}
+    """
+  with_tool(() => {
+    write_file("extreme.json", file)
+    expect run_command("extreme.json plan").stdout == """
+      Planned 2 of 3 measurements, with 2 backgrounds.
+      It takes 277777:46:40 of the 277777:46:40 granted: 277777:45:40 counting, and 0:01:00 moving and settling.
+      Dropped 1 that wouldn't fit even alone.
+      Run 3 heats the rack enough to change s for good.
+        So 1 of its dropped measurements can't be made up later with this sample.
+
+      """
+  })
+}
