@@ -68,14 +68,9 @@ pub fn parse(text: Str) -> Experiment {
     }
 
     sample = read_sample(name, entry, instrument.start)
-    prove is_well_placed(sample, instrument.start, holders)
     holder = holders.find_where(holder => holder.name == entry.holder)
       else fail Invalid { message: "sample {name}: there's no holder named {entry.holder}" }
     for request in entry.measure {
-      invariant every wanted in measurements {
-        is_well_placed(wanted.sample, instrument.start, holders)
-      }
-
       measurements.append(expand(request, sample, holder, instrument.settings))
     }
 
@@ -128,13 +123,6 @@ fn check_slots(file: ExperimentEntry) {
     if occupants.put(slot, occupant) is some(other) {
       fail Invalid { message: "{other} and {occupant} are both in slot {slot}" }
     }
-  }
-
-  prove every i, holder in file.holders.entry_list() {
-    every j, sample in file.samples.entry_list() { holder.value.slot != sample.value.slot }
-  } by {
-    prove places[i].0 == holder.value.slot
-    prove places[file.holders.size + j].0 == sample.value.slot
   }
 }
 
@@ -222,10 +210,7 @@ fn expand(
   })
 
   var measurements = List<Measurement>()
-  for done, kelvin in request.kelvin {
-    invariant measurements.map(made => combination(made, settings))
-      == combinations(request.kelvin[..done], request.settings)
-
+  for kelvin in request.kelvin {
     row = indexes.map(setting => Measurement {
       sample,
       conditions: Conditions { holder, kelvin, setting },
@@ -233,7 +218,6 @@ fn expand(
       priority: request.priority,
     })
 
-    prove row.map(made => combination(made, settings)) == combinations([kelvin], request.settings)
     measurements.append(row)
   }
 

@@ -154,6 +154,7 @@ pub proof fn no_shortcut(instrument: Instrument, via: Setup, to: Setup) {
     instrument.axis_seconds(none, to, count) == instrument.axis_seconds(none, via, count)
   }
 
+  // This holds although heating and cooling have their own rates, and each ramp is rounded up.
   prove instrument.ramp_seconds(instrument.start, to.kelvin)
     <= instrument.ramp_seconds(instrument.start, via.kelvin)
       + instrument.ramp_seconds(via.kelvin, to.kelvin)

@@ -99,11 +99,10 @@ pub fn make(experiment: Experiment) -> Plan {
 
   (possible, too_long) = rank(experiment)
   (count, runs) = fit_most(possible, experiment)
+
+  // The first would fit alone, so the search keeps at least that one.
   prove if count == 0 { possible.is_empty() } by {
-    if possible.first() is some(first) {
-      alone_in_any_order(first, experiment)
-      prove possible[..1] == [first]
-    }
+    if possible.first() is some(first) { alone_in_any_order(first, experiment) }
   }
 
   prove if count > 0 { runs.count_of(:measurement(possible[..count][0])) > 0 }

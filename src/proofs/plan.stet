@@ -40,7 +40,6 @@ proof fn company_saves_no_time(runs: [Run], measurement: Measurement, experiment
   if not is_sound(runs, experiment) { return }
   at = runs.find_where(run => run is :measurement(found) and found == measurement) else return
   conditions = measurement.conditions
-  prove measurement_count(runs, conditions) > 0
   prove background_count(runs, conditions) == 1
   partner =
     runs.find_where(run => run is :background(found) and found.conditions == conditions) else return

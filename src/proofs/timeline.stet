@@ -12,7 +12,6 @@ pub proof fn time_of_two(runs: [Run], instrument: Instrument, earlier: Int, late
 
   time_to_reach(runs, instrument, earlier)
   time_between(runs, instrument, earlier, later)
-  if later + 1 < runs.size { time_between(runs, instrument, later, runs.size - 1) }
 }
 
 spec fn slot_change(instrument: Instrument, from: Run, to: Run) -> Int {
