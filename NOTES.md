@@ -15,6 +15,8 @@
 5. My more important work is never dropped to make room for less important work.
 6. Everything that I asked for is either measured once or listed as dropped.
 7. The script, the timetable and the pairing table all describe the same plan.
+8. Whenever the script counts, the instrument has settled at that run's temperature, setting and slot.
+9. Nothing is set aside as too long if any plan could have held it.
 
 ## Other rules
 - Within a priority, a sample's measurements at or above its `irreversible_from` are dropped first, hottest first. After those, the last in the file goes first. A request lists all its settings at one temperature before the next.

@@ -53,14 +53,26 @@ Each command finishes before the next begins, and `#` starts a comment. The firs
 ## What's proved, and what's tested
 These are proved of the planned runs, for every experiment:
 - Every measurement has exactly one background with its holder, temperature and setting, and every background has a measurement.
+- A background is taken in its empty holder's slot. It counts for that holder's `count`, or else for as long as the longest planned measurement that shares it.
 - No run heats a sample irreversibly before one of that sample's cooler measurements.
 - The counts, ramps, settling and moves add up to no more than the time granted. Each ramp is rounded up to a whole second.
-- Every measurement that was asked for is either planned or dropped, and nothing else is measured.
-- Nothing is dropped for lack of time while work of a lower priority is planned. That leaves out the measurements that were set aside as too long to fit even alone.
+- Every measurement in the expanded list is either planned or dropped, and nothing else is measured.
+- A measurement is set aside as too long just when it wouldn't fit alone with its background. No plan that keeps the rules above could have held it.
+- Of the rest, nothing is dropped while work of a lower priority is planned, and if there's any, some of it is planned.
+- Work is only dropped for lack of time if adding the most important of it would overrun, in some order that goes from the coolest run to the hottest. That doesn't rule out a cleverer order in which it would fit.
+
+These are proved of the steps before and after planning:
+- Each item of `measure` expands to just its temperatures with just its settings, with its own count and priority.
+- In a file that's accepted, no sample to be measured starts at or above its `irreversible_from`, or is in an empty holder's slot.
+- By the time that each run counts, the commands have brought the instrument to that run's temperature, positions and slot, and let it settle. Each has the time that it needs, and the rack never ramps to any other temperature. This is proved on a model of the instrument, src/instrument_model.stet, which takes the file's start temperature, rates and times to be true.
+- The background that's looked up for a row of pairs.csv has that measurement's holder, temperature and setting.
+- The script, the pairing table and the timetable's rows are all made from that one plan.
+
+The proofs stop at text: they start from the values that the JSON reader gives, and end at the commands and rows before they're written out. They don't show that the program always finishes without a crash.
 
 These are only tested:
-- Reading the file and expanding its combinations, choosing the commands that set up each run, and writing the three files. Generated experiments go through the whole command, and a separate model of the instrument rehearses each script and checks the rules above, along with the table and the timetable.
-- That work which fits isn't dropped, or set aside as too long, and how long each background counts.
+- Reading the JSON, putting each sample together with its holder, its limit and all of its requests, and writing the three files and the summary. Generated experiments go through the whole command, with fractional temperatures, rates and positions, and with every optional field. A second model of the instrument rehearses the text of each script, and checks the backgrounds, the heating, the time and what was dropped. Every label, comment, cell and line of the summary has to agree with it.
+- Which work goes first within one priority.
 - That the order is a quick one. It's found by a search, and may not be the quickest. Of 200 small plans, at least 190 get the quickest order, and none spends over 10% more on changes.
 - That a crash, a failing disk or a second command never leaves a mixture of two plans.
 

@@ -44,7 +44,7 @@ pub fn stages(runs: [Run], instrument: Instrument) -> List<Stage> {
         == time_after(runs, instrument, at + 1)
   }
 
-  // However it was left, the instrument is settled as each run needs by the time that it counts.
+  // Wherever its axes and slot were left, the instrument has settled as each run needs.
   claim every at, run in runs {
     state_after_stages(instrument, result[..at + 1]) == state_at(instrument, run.setup())
   }
