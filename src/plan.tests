@@ -43,6 +43,12 @@ test "within a priority, irreversible work goes first, and the hottest before th
   expect make(experiment_of(2000, [hottest, hot, cool])).trimmed == [hot, hottest]
 }
 
+test "a sample isn't ruined for another's work that's no more important" {
+  hot_buffer = measure(2, 320)
+  cool_protein = measure(1, 300, irreversible_from: 310)
+  expect make(experiment_of(2000, [hot_buffer, cool_protein])).trimmed == [hot_buffer]
+}
+
 test "a background goes with the last measurement that needs it" {
   plan = make(experiment_of(2000, [first, measure(2, 300, setting: 1, priority: 2)]))
   expect plan.runs.map(run => run.conditions()) == [first.conditions, first.conditions]
