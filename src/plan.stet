@@ -2,7 +2,7 @@
 part proofs/plan
 
 import ./experiment { Experiment, Measurement }
-import ./heating { coolest_first, is_coolest_first, nothing_is_spoiled }
+import ./heating { coolest_first, is_coolest_first, nothing_is_spoiled, spoils }
 import ./instrument { Setup }
 import ./order { arrange }
 import ./runs {
@@ -69,6 +69,15 @@ pub fn make(experiment: Experiment) -> Plan {
   claim every kept: Measurement {
     if result.runs.count_of(:measurement(kept)) > 0 {
       every dropped in result.trimmed { kept.priority <= dropped.priority }
+    }
+  }
+
+  // Only more important work may heat a sample so that its trimmed work can't be made up later.
+  claim every run in result.runs {
+    every dropped in result.trimmed {
+      if run is :measurement(kept) and spoils(run, :measurement(dropped)) {
+        kept.priority < dropped.priority
+      }
     }
   }
 
