@@ -10,16 +10,17 @@
 ## Rules that must always hold
 1. Each of my measurements has a background with the same holder, temperature and setting.
 2. No time goes on a background that none of my measurements needs.
-3. My sample is never heated irreversibly before its cooler measurements are done.
+3. My sample is never heated irreversibly before its planned cooler measurements are done.
 4. The script ends within the time that I was granted, counting every move and all settling.
 5. My more important work is never dropped to make room for less important work.
 6. Everything that I asked for is either measured once or listed as dropped.
 7. The script, the timetable and the pairing table all describe the same plan.
 8. Whenever the script counts, the instrument has settled at that run's temperature, setting and slot.
 9. Nothing is set aside as too long if any plan could have held it.
+10. If my sample's cooler work is dropped for lack of time, only more important work may heat it irreversibly.
 
 ## Other rules
-- Within a priority, a sample's measurements at or above its `irreversible_from` are dropped first, hottest first. After those, the last in the file goes first. A request lists all its settings at one temperature before the next.
+- Within a priority, measurements at or above the `irreversible_from` of any sample that's to be measured are dropped first, hottest first. After those, the last in the file goes first. A request lists all its settings at one temperature before the next.
 - Trimming stops at a number of measurements that fits, where one more didn't in the best order that was found.
 - A combination that's asked for twice is measured twice, with one background.
 - A background may come before or after its measurements, and isn't always next to them.

@@ -43,9 +43,10 @@ data Dropped { too_long: List<Wanted>, trimmed: List<Wanted> }
 
 // The rest has to be just what was measured.
 fn dropped_work(night: Night, counts: [Count]) -> Dropped {
+  limits = night.wanted().filter_map(wanted => limit_of(wanted.slot))
   ranked = night.wanted().sorted_by(wanted => {
     kelvin = thousandths(wanted.kelvin)
-    is_irreversible = limit_of(wanted.slot) is some(limit) and kelvin >= limit
+    is_irreversible = limits.any(limit => kelvin >= limit)
     (wanted.priority, if is_irreversible { kelvin } else { 0 })
   })
 

@@ -9,6 +9,7 @@ import ./runs {
   Run, background_count, backgrounds_suit, is_paired, measurement_count, with_backgrounds,
 }
 import ./timeline { time_after, time_of_two, total_seconds }
+import ./units { Kelvin }
 
 // `too_long` wouldn't fit even alone, and `trimmed` gave way to other work. Both have the most
 // important first.
@@ -54,6 +55,10 @@ spec fn fits_alone(measurement: Measurement, experiment: Experiment) -> Bool {
   seconds_alone(measurement, experiment) <= experiment.granted_seconds
 }
 
+spec fn spares_or_outranks(kept: Measurement, dropped: Measurement) -> Bool {
+  not spoils(:measurement(kept), :measurement(dropped)) or kept.priority < dropped.priority
+}
+
 pub fn make(experiment: Experiment) -> Plan {
   claim is_sound(result.runs, experiment)
 
@@ -73,11 +78,9 @@ pub fn make(experiment: Experiment) -> Plan {
   }
 
   // Only more important work may heat a sample so that its trimmed work can't be made up later.
-  claim every run in result.runs {
-    every dropped in result.trimmed {
-      if run is :measurement(kept) and spoils(run, :measurement(dropped)) {
-        kept.priority < dropped.priority
-      }
+  claim every kept: Measurement {
+    if result.runs.count_of(:measurement(kept)) > 0 {
+      every dropped in result.trimmed { spares_or_outranks(kept, dropped) }
     }
   }
 
@@ -130,6 +133,10 @@ spec fn is_ranked(measurements: [Measurement]) -> Bool {
 // important first, and keep the file's order where that's a tie.
 fn rank(experiment: Experiment) -> (List<Measurement>, List<Measurement>) {
   claim is_ranked(result.0)
+  claim every later in 0..result.0.size {
+    every earlier in 0..later { spares_or_outranks(result.0[earlier], result.0[later]) }
+  }
+
   claim every wanted in result.0 { fits_alone(wanted, experiment) }
   claim every wanted in result.1 { not fits_alone(wanted, experiment) }
   claim every wanted: Measurement {
@@ -147,17 +154,28 @@ fn rank(experiment: Experiment) -> (List<Measurement>, List<Measurement>) {
     }
   }
 
+  limit = experiment.measurements.filter_map(wanted => wanted.sample.irreversible_from).min()
+  prove every wanted in possible { experiment.measurements.has(wanted) }
+  prove every wanted in experiment.measurements {
+    if wanted.sample.irreversible_from is some(own) { limit is some(lowest) and lowest <= own }
+  }
+
+  prove every wanted in possible {
+    if wanted.sample.irreversible_from is some(own) { limit is some(lowest) and lowest <= own }
+  }
+
   (
-    possible.sorted_by(wanted => importance(wanted)),
-    too_long.sorted_by(wanted => importance(wanted)),
+    possible.sorted_by(wanted => importance(wanted, limit)),
+    too_long.sorted_by(wanted => importance(wanted, limit)),
   )
 }
 
-// The lowest value is the most important. Within a priority, work that changes its sample for good
-// ranks last, so that the cooler work isn't lost to it and the sample may last for another night.
-fn importance(measurement: Measurement) -> (Int, Int) {
+// The lowest value is the most important. Within a priority, work that changes any of the rack's
+// samples for good ranks last, so that the cooler work isn't lost to it and the sample may last for
+// another night.
+fn importance(measurement: Measurement, lowest_limit: Kelvin?) -> (Int, Int) {
   kelvin = measurement.conditions.kelvin
-  is_irreversible = measurement.sample.irreversible_from is some(limit) and kelvin >= limit
+  is_irreversible = lowest_limit is some(limit) and kelvin >= limit
   (measurement.priority, if is_irreversible { kelvin.units } else { 0 })
 }
 
