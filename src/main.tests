@@ -68,6 +68,16 @@ test "a folder that holds anything else is never replaced" with scenarios {
   })
 }
 
+test "an experiment that has the name of a plan's file isn't overwritten" with scenarios {
+  with_tool(() => {
+    expect run_command("night.json plan").exit_code == 0
+    write_file("plan/script.txt", small_file)
+    expect run_command("plan/script.txt plan --replace")
+      == refusal(3, "can't save the plan: plan: it holds script.txt, which isn't part of a plan")
+    expect saved("plan/script.txt") == small_file
+  })
+}
+
 test "whatever fails, the three files are all old or all new" with scenarios {
   with_tool(() => {
     if each(true, false) { expect run_command("short.json plan").exit_code == 0 }
