@@ -1,6 +1,7 @@
 // These tests run the real main on a simulated machine.
 import server/scenarios {
-  CommandResult, check_all_or_nothing, check_concurrent, read_file, run_command, write_file,
+  CommandResult, check_all_or_nothing, check_concurrent, read_file, read_file_bytes, run_command,
+  write_file,
 }
 import ./fixtures { small_file }
 import ./night { Night, Request }
@@ -75,6 +76,27 @@ test "an experiment that has the name of a plan's file isn't overwritten" with s
     expect run_command("plan/script.txt plan --replace")
       == refusal(3, "can't save the plan: plan: it holds script.txt, which isn't part of a plan")
     expect saved("plan/script.txt") == small_file
+  })
+}
+
+test "someone's own file is kept, whatever it's called" (
+  name_pick: u8,
+  opening_pick: u8,
+  rest: List<u8>,
+) with scenarios {
+  names = ["script.txt", "timetable.txt", "pairs.csv", "notes.txt", ".hidden"]
+  openings = ["", small_file, "# Made by Ann\n", "Planned 3 of our runs\n", "measurement,notes\n"]
+  name = names[Int(name_pick) % names.size]
+  contents = concat([openings[Int(opening_pick) % openings.size], rest])
+  with_tool(() => {
+    expect run_command("short.json plan").exit_code == 0
+    write_file("plan/{name}", contents)
+    for flag in ["", " --replace"] {
+      expect run_command("short.json plan{flag}")
+        == refusal(3, "can't save the plan: plan: it holds {name}, which isn't part of a plan")
+    }
+
+    expect read_file_bytes("plan/{name}") == contents
   })
 }
 
