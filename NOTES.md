@@ -31,4 +31,5 @@
 - A file is refused if it has an unknown field or name, two things in one slot, two settings with the same positions, a count of no time, nothing to measure, or an `irreversible_from` that isn't above the start temperature.
 - A name has only ASCII letters, digits and `_ - . +`, and begins with a letter or a digit, so that it's one word in the script.
 - Temperatures and rates are above 0 and at most 1,000,000, with up to 3 decimals. Positions have up to 6 decimals. A time is at most 1,000,000,000 seconds.
+- A file counts as part of an earlier plan only if it has one of the three names and begins as beamplan writes it. So `--replace` does discard edits that were made further down in a generated script.
 - The output folder's parent has to exist, and the folder can't be a link. If two commands save to it at the same moment, one fails as busy.

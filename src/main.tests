@@ -129,6 +129,9 @@ fn plan_and_rehearse(night: Night) {
   paperwork.check_script(night, counts, script)
   paperwork.check_pairs(counts, saved("plan/pairs.csv"))
   paperwork.check_timetable(night, counts, result.stdout, saved("plan/timetable.txt"))
+
+  // Whatever it wrote, it knows as a plan.
+  expect run_command("short.json plan").stderr.contains("it holds a plan already")
 }
 
 test "the saved script keeps every rule when it's rehearsed" (generated: Night) with scenarios {

@@ -3,6 +3,8 @@
 import file_trees
 import io
 import system
+import ./report
+import ./script
 
 pub data Documents { script: Text, timetable: Text, pairs: Text }
 
@@ -36,7 +38,7 @@ pub fn save(folder: Path, documents: Documents, replace: Bool) {
 fn check_target(folder: Path, replace: Bool) {
   entries = io.list(folder) catch io.Error { reason: :missing, .. } { return }
   for entry in entries {
-    if entry.stat.kind != :file or not [script_name, timetable_name, pairs_name].has(entry.name) {
+    if entry.stat.kind != :file or not is_from_a_plan(folder, entry.name) {
       fail Occupied { why: "it holds {entry.name}, which isn't part of a plan" }
     }
   }
@@ -44,4 +46,12 @@ fn check_target(folder: Path, replace: Bool) {
   if not replace and not entries.is_empty() {
     fail Occupied { why: "it holds a plan already. To replace that, add --replace" }
   }
+}
+
+// People use these names for files of their own, so a file also has to read like one of ours.
+fn is_from_a_plan(folder: Path, name: Str) -> Bool {
+  path: Path = "{folder}/{name}"
+  (name == script_name and script.is_script(io.read(path)))
+    or (name == timetable_name and report.has_summary(io.read(path)))
+    or (name == pairs_name and script.is_pairs(io.read(path)))
 }

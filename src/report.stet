@@ -73,6 +73,10 @@ fn clock(seconds: Int, starts_at: time.TimeOfDay?) -> Text {
   if days == 0 { time_of_day } else { "+{days}d {time_of_day}" }
 }
 
+pub fn has_summary(file: [u8]) -> Bool {
+  file.starts_with("Planned ") and file.contains(" moving and settling.")
+}
+
 pub fn summary(plan: Plan, stages: [Stage], experiment: Experiment) -> Text {
   measured = plan.runs.count(run => run is :measurement(_))
   backgrounds = plan.runs.size - measured

@@ -6,9 +6,13 @@ import ./runs { Run }
 import ./timeline { Stage }
 import ./units { hms, number_text }
 
+const signature = "# Made by beamplan."
+
+pub fn is_script(file: [u8]) -> Bool { file.starts_with(signature) }
+
 pub fn script(stages: [Stage], experiment: Experiment) -> Text {
   start = number_text(experiment.instrument.start)
-  var text = "# Made by beamplan. The times assume that the rack starts at {start} K.\n"
+  var text = "{signature} The times assume that the rack starts at {start} K.\n"
   for index, stage in stages {
     text += "\n# Run {index + 1}, from {hms(stage.start)} to {hms(stage.end())}\n"
     for change in stage.changes { text += "{command_line(change, experiment.instrument)}\n" }
@@ -47,6 +51,10 @@ data PairRow is csv.Csv {
   setting: Text,
   measurement_seconds: Int,
   background_seconds: Int,
+}
+
+pub fn is_pairs(file: [u8]) -> Bool {
+  file.starts_with("measurement,background,sample,holder,kelvin,setting,measurement_seconds,")
 }
 
 spec fn is_background_at(runs: [Run], index: Int, conditions: Conditions) -> Bool {
