@@ -1,8 +1,9 @@
 // These tests run the real main on a simulated machine.
 import server/scenarios {
-  CommandResult, check_all_or_nothing, check_concurrent, read_file, read_file_bytes, run_command,
-  write_file,
+  CommandResult, check_all_or_nothing, check_concurrent, main_host, read_file, read_file_bytes,
+  run_command, write_file,
 }
+import sim
 import ./fixtures { small_file }
 import ./night { Night, Request }
 import ./paperwork
@@ -97,6 +98,33 @@ test "someone's own file is kept, whatever it's called" (
     }
 
     expect read_file_bytes("plan/{name}") == contents
+  })
+}
+
+test "data that arrives while the new plan is being written is kept" with scenarios {
+  with_tool(() => {
+    expect run_command("short.json plan").exit_code == 0
+    old_pairs = saved("plan/pairs.csv")
+    operation = each(1..=150)
+    (result, arrived) = sim.pause_at_file_operation(
+      operation,
+      1m,
+      () => run_command("night.json plan --replace"),
+      _ => {
+        // Once the last file is there, all that's left is the swap, which nothing can call off.
+        copies =
+          main_host().edit_disk(disk => disk.files.count((path, _) => path.ends_with("pairs.csv")))
+        if copies > 1 or saved("plan/pairs.csv") != old_pairs { return false }
+        write_file("plan/001.nxs", "data")
+        true
+      },
+    )
+
+    if operation == 1 { expect arrived == true }
+    if operation == 150 { expect arrived is none }  // So no operation was left out.
+    if arrived == true {
+      expect result.exit_code == 3 and read_file("plan/001.nxs") == "data"
+    }
   })
 }
 
