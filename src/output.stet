@@ -31,6 +31,9 @@ pub fn save(folder: Path, documents: Documents, replace: Bool) {
 
   file_trees.save_tree_with(folder, options, (edit tree) => {
     for (name, text) in files { tree.add_file(name, fill: add => add(text)) }
+
+    // Writing can be slow, and whatever has arrived meanwhile would go with the old folder.
+    check_target(folder, replace)
   })
 }
 
