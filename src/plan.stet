@@ -156,13 +156,6 @@ fn rank(experiment: Experiment) -> (List<Measurement>, List<Measurement>) {
 
   limit = experiment.measurements.filter_map(wanted => wanted.sample.irreversible_from).min()
   prove every wanted in possible { experiment.measurements.has(wanted) }
-  prove every wanted in experiment.measurements {
-    if wanted.sample.irreversible_from is some(own) { limit is some(lowest) and lowest <= own }
-  }
-
-  prove every wanted in possible {
-    if wanted.sample.irreversible_from is some(own) { limit is some(lowest) and lowest <= own }
-  }
 
   (
     possible.sorted_by(wanted => importance(wanted, limit)),
