@@ -46,14 +46,14 @@ test "bad input, or too little time, saves nothing" with scenarios {
   })
 }
 
+const holds_a_plan =
+  "can't save the plan: plan: it holds a plan already. To replace that, add --replace"
+
 test "an earlier plan is only replaced on request" with scenarios {
   with_tool(() => {
     expect run_command("night.json plan").exit_code == 0
     before = saved("plan/script.txt")
-    expect run_command("short.json plan") == refusal(
-      3,
-      "can't save the plan: plan: it holds a plan already. To replace that, add --replace",
-    )
+    expect run_command("short.json plan") == refusal(3, holds_a_plan)
     expect saved("plan/script.txt") == before
     expect run_command("short.json plan --replace").exit_code == 0
     expect saved("plan/script.txt").count("\ncount ") == 2
@@ -80,6 +80,27 @@ test "an experiment that has the name of a plan's file isn't overwritten" with s
   })
 }
 
+test "a generated script that was edited is still part of its plan" with scenarios {
+  with_tool(() => {
+    expect run_command("short.json plan").exit_code == 0
+    write_file("plan/script.txt", "# Made by beamplan.")
+    expect run_command("short.json plan") == refusal(3, holds_a_plan)
+    expect run_command("short.json plan --replace").exit_code == 0
+  })
+}
+
+// Such a file can't be told from a generated one that was edited.
+fn has_our_words(name: Str, contents: [u8]) -> Bool {
+  columns = "measurement,background,sample,holder,kelvin,setting,measurement_seconds,"
+  match name {
+    "script.txt" => contents.starts_with("# Made by beamplan.")
+    "timetable.txt" =>
+      contents.starts_with("Planned ") and contents.contains(" moving and settling.")
+    "pairs.csv" => contents.starts_with(columns)
+    else => false
+  }
+}
+
 test "someone's own file is kept, whatever it's called" (
   name_pick: u8,
   opening_pick: u8,
@@ -92,6 +113,11 @@ test "someone's own file is kept, whatever it's called" (
   with_tool(() => {
     expect run_command("short.json plan").exit_code == 0
     write_file("plan/{name}", contents)
+    if has_our_words(name, contents) {
+      expect run_command("short.json plan") == refusal(3, holds_a_plan)
+      return
+    }
+
     for flag in ["", " --replace"] {
       expect run_command("short.json plan{flag}")
         == refusal(3, "can't save the plan: plan: it holds {name}, which isn't part of a plan")
@@ -159,7 +185,7 @@ fn plan_and_rehearse(night: Night) {
   paperwork.check_timetable(night, counts, result.stdout, saved("plan/timetable.txt"))
 
   // Whatever it wrote, it knows as a plan.
-  expect run_command("short.json plan").stderr.contains("it holds a plan already")
+  expect run_command("short.json plan") == refusal(3, holds_a_plan)
 }
 
 test "the saved script keeps every rule when it's rehearsed" (generated: Night) with scenarios {
