@@ -4,8 +4,11 @@
 - **Which instrument's language is the script in?** The spec names none, so the script uses five plain commands, which README.md lists.
 - **Does heating reach every sample, or only the one in the beam?** We assume that all of them share one heated rack. So heating for one sample counts as heating for the others, which is safe on either kind of instrument.
 - **Does "the same settings" include the temperature?** We assume so. A background matches in holder, temperature and instrument setting.
-- **Should spare time be filled with less important work?** The spec says to drop the least important work until the plan fits, so it isn't. The one exception is a measurement that wouldn't fit even on its own. It's dropped first, and takes nothing else with it.
-- **May a sample be heated irreversibly when its cooler measurements were dropped?** It may, since the priorities are the scientist's. The summary warns that those can't be made up later.
+- **Should spare time be filled with less important work?** The spec says to drop the least important work until the plan fits, so it isn't. The one exception is a measurement that wouldn't fit even on its own. It's dropped first, and takes nothing else with it. This can leave hours idle: with the example's lysozyme counted for 5h, the plan uses 5:35 of its 9 hours. The alternative is to skip what doesn't fit and go on down the list.
+- **May a sample be heated irreversibly when its cooler measurements were dropped?** It may for more important work, since the priorities are the scientist's. If they were too long to fit even alone, it may for any work. So a sample can be ruined without being measured at all, and the summary warns of it. The alternative is to drop the heating too.
+- **Is it enough that trimming nearly always keeps as much as it could?** The search for an order can miss at one number of measurements and succeed at a higher one, and trimming doesn't try every number. With time limits chosen to be tight, 60 of 42,000 plans kept 2 to 5 too few. Trying every number would make large plans much slower.
+- **May another program save into the plan's folder during a `--replace`?** We assume not, since a file that arrives just before the swap is lost. The alternative is to keep the old folder beside the new one, which needs the right to edit their parent.
+- **Will a plan ever hold more than a few thousand runs?** We assume not. One of 15,000 takes minutes to make, and would need a quicker, rougher search.
 
 ## Rules that must always hold
 1. Each of my measurements has a background with the same holder, temperature and setting.

@@ -18,7 +18,7 @@ That makes a folder with three files, which are saved together or not at all:
 | timetable.txt | The summary, when each run starts and ends, and each measurement that was dropped |
 | pairs.csv | Each measurement's label beside its background's |
 
-To plan again into the same folder, add `--replace`. A folder that holds anything else is never replaced.
+To plan again into the same folder, add `--replace`. A folder that holds anything else is refused, even a file of your own that has one of these names. Don't let another program save into the folder meanwhile, since a file that arrives in the last moment before the plans are swapped is lost with the old one.
 
 The exit code is 0 if the plan was saved, even with work dropped, 1 if no measurement fits, 2 for a mistake in the command or the file, and 3 if the plan couldn't be saved.
 
@@ -54,12 +54,13 @@ Each command finishes before the next begins, and `#` starts a comment. The firs
 These are proved of the planned runs, for every experiment:
 - Every measurement has exactly one background with its holder, temperature and setting, and every background has a measurement.
 - A background is taken in its empty holder's slot. It counts for that holder's `count`, or else for as long as the longest planned measurement that shares it.
-- No run heats a sample irreversibly before one of that sample's cooler measurements.
+- No run heats a sample irreversibly before one of that sample's cooler, planned measurements.
 - The counts, ramps, settling and moves add up to no more than the time granted. Each ramp is rounded up to a whole second.
 - Every measurement in the expanded list is either planned or dropped, and nothing else is measured.
 - A measurement is set aside as too long just when it wouldn't fit alone with its background. No plan that keeps the rules above could have held it.
 - Of the rest, nothing is dropped while work of a lower priority is planned, and if there's any, some of it is planned.
-- Work is only dropped for lack of time if adding the most important of it would overrun, in some order that goes from the coolest run to the hottest. That doesn't rule out a cleverer order in which it would fit.
+- If a sample's cooler measurement is dropped for lack of time, only more important work may heat that sample irreversibly. One that's set aside as too long has no such protection.
+- Work is only dropped for lack of time if adding the most important of it would overrun, in some order that goes from the coolest run to the hottest. That doesn't rule out a cleverer order in which it would fit, and now and then a few more measurements would have.
 
 These are proved of the steps before and after planning:
 - Each item of `measure` expands to just its temperatures with just its settings, with its own count and priority.
@@ -72,8 +73,9 @@ The proofs stop at text: they start from the values that the JSON reader gives, 
 
 These are only tested:
 - Reading the JSON, putting each sample together with its holder, its limit and all of its requests, and writing the three files and the summary. Generated experiments go through the whole command, with fractional temperatures, rates and positions, and with every optional field. A second model of the instrument rehearses the text of each script, and checks the backgrounds, the heating, the time and what was dropped. Every label, comment, cell and line of the summary has to agree with it.
-- Which work goes first within one priority.
+- Which work goes first within one priority, apart from the rule on heating above.
 - That the order is a quick one. It's found by a search, and may not be the quickest. Of 200 small plans, at least 190 get the quickest order, and none spends over 10% more on changes.
 - That a crash, a failing disk or a second command never leaves a mixture of two plans.
+- That `--replace` refuses a folder with other files in it.
 
-A night of 300 measurements takes about half a second to plan. Choosing three days' work from 20,000 takes about ten seconds.
+A night of 300 measurements takes about half a second to plan. The time grows quickly with the number that fit: choosing 3,000 from 20,000 takes 10 to 20 seconds, and choosing 15,000 takes about three minutes.
