@@ -1,38 +1,44 @@
 # Notes
 
 ## Open questions about the spec
-- **Which instrument's language is the script in?** The spec names none, so the script uses five plain commands, which README.md lists.
-- **Does heating reach every sample, or only the one in the beam?** We assume that all of them share one heated rack. So heating for one sample counts as heating for the others, which is safe on either kind of instrument.
-- **Does "the same settings" include the temperature?** We assume so. A background matches in holder, temperature and instrument setting.
-- **Should spare time be filled with less important work?** The spec says to drop the least important work until the plan fits, so it isn't. The one exception is a measurement that wouldn't fit even on its own. It's dropped first, and takes nothing else with it. This can leave hours idle: with the example's lysozyme counted for 5h, the plan uses 5:35 of its 9 hours. The alternative is to skip what doesn't fit and go on down the list.
-- **May a sample be heated irreversibly when its cooler measurements were dropped?** It may for more important work, since the priorities are the scientist's. If they were too long to fit even alone, it may for any work. So a sample can be ruined without being measured at all, and the summary warns of it. The alternative is to drop the heating too.
-- **Is it enough that trimming nearly always keeps as much as it could?** The search for an order can miss at one number of measurements and succeed at a higher one, and trimming doesn't try every number. With time limits chosen to be tight, 60 of 42,000 plans kept 2 to 5 too few. Trying every number would make large plans much slower.
-- **May another program save into the plan's folder during a `--replace`?** We assume not, since a file that arrives just before the swap is lost. The alternative is to keep the old folder beside the new one, which needs the right to edit their parent.
-- **Will a plan ever hold more than a few thousand runs?** We assume not. One of 15,000 takes minutes to make, and would need a quicker, rougher search.
+- **Is a fresh portion changed if it goes into a rack that's still hot?** Only a ramp after its `fresh` line counts, as the ticket says. So it's taken as unheated even if the log goes on counting at that heat.
+- **Should a cool count finish a measurement if the log had already changed its sample?** It does, since it matches. Mark it `lost` if the data is no good.
+- **How long is a measurement's "own background", in "too long even alone", if longer finished work shares it?** We take the length that it would really be planned with, which is the finished work's.
 
 ## Rules that must always hold
-1. Each of my measurements has a background with the same holder, temperature and setting.
-2. No time goes on a background that none of my measurements needs.
-3. My sample is never heated irreversibly before its planned cooler measurements are done.
+1. Each of my measurements, finished or planned, has a background that's long enough, with the same holder, temperature and setting.
+2. No time goes on a background that none of my measurements needs, or where one in the log would do.
+3. My sample is never heated irreversibly before its planned cooler measurements are done, even for an owed background.
 4. The script ends within the time that I was granted, counting every move and all settling.
-5. My more important work is never dropped to make room for less important work.
-6. Everything that I asked for is either measured once or listed as dropped.
+5. My more important work is never dropped to make room for less important work. An owed background outranks every priority.
+6. Everything that I asked for is finished, planned or listed as dropped, exactly once.
 7. The script, the timetable and the pairing table all describe the same plan.
 8. Whenever the script counts, the instrument has settled at that run's temperature, setting and slot.
 9. Nothing is set aside as too long if any plan could have held it.
 10. If my sample's cooler work is dropped for lack of time, only more important work may heat it irreversibly.
+11. Nothing is planned cooler than an irreversible heating that its sample has already had.
+12. No new run takes a number from the log.
+13. The log is never changed.
 
 ## Other rules
-- Within a priority, measurements at or above the `irreversible_from` of any sample that's to be measured are dropped first, hottest first. After those, the last in the file goes first. A request lists all its settings at one temperature before the next.
-- Trimming stops at a number of measurements that fits, where one more didn't in the best order that was found.
+- Spare time isn't filled with less important work, even if hours are left idle. Only a measurement that's too long even alone is dropped without taking the less important ones with it.
+- Within a priority, measurements at or above the `irreversible_from` of any sample that's to be measured are dropped first, hottest first. After those, the last in the file goes first. A request lists all its settings at one temperature before the next. A sample isn't to be measured if all its work is finished or ruled out by heating.
+- Trimming stops at a number of measurements that fits, where one more didn't in the best order that was found. It doesn't try every higher number.
 - A combination that's asked for twice is measured twice, with one background.
 - A background may come before or after its measurements, and isn't always next to them.
 - The first run is charged for settling and for every move, even if the instrument is already there.
 - The script ends with its last count. It doesn't cool the rack, and no time is kept for that.
 - The timetable's clock ignores a change to or from summer time.
-- The same file always gives the same plan.
-- A file is refused if it has an unknown field or name, two things in one slot, two settings with the same positions, a count of no time, nothing to measure, or an `irreversible_from` that isn't above the start temperature.
+- The same file and log always give the same plan.
+- A file is refused if it has an unknown field or name, two things in one slot, two settings with the same positions, a count of no time, nothing to measure, or an `irreversible_from` that isn't above the start temperature, unless the log has changed that sample.
 - A name has only ASCII letters, digits and `_ - . +`, and begins with a letter or a digit, so that it's one word in the script.
 - Temperatures and rates are above 0 and at most 1,000,000, with up to 3 decimals. Positions have up to 6 decimals. A time is at most 1,000,000,000 seconds.
 - A file counts as part of an earlier plan only if it has one of the three names and begins as beamplan writes it. So `--replace` does discard edits that were made further down in a generated script.
 - The output folder's parent has to exist, and the folder can't be a link. If two commands save to it at the same moment, one fails as busy.
+- A finished measurement needs a background for the time that it asked for, even if it was counted for longer.
+- In the log, the temperature and positions are those of the latest `ramp` and `move` lines. A count matches nothing until every axis has moved. Rates and `wait` lines aren't compared with the file.
+- Labels are alike when a sample called `empty-NAME` is asked for where holder NAME needs a background. Such a count in neither one's slot isn't used.
+- A label's number is all that comes before its first `_`, and is only digits. Two `count` lines may share a number if their labels differ.
+- A `lost` line may repeat a label, or come before any ramp.
+- The log's temperatures, rates, positions and times have the same ranges as the file's, and a slot or a label's number is below 2^63. A line with any other is malformed. Only the first mistake is reported.
+- A folder that holds the log is refused before planning, so that exits with 3 even if nothing is left to do.
