@@ -4,11 +4,17 @@ import time
 
 pub type Seconds = Int where 0 <= it <= 1_000_000_000
 
-pub type Kelvin = Decimal(3) where 0 < it <= 1_000_000
+pub type AnyKelvin = Decimal(3)
+pub type Kelvin = AnyKelvin where 0 < it <= 1_000_000
 
 pub const max_kelvin: Kelvin = 1_000_000
 
-pub type KelvinPerMinute = Decimal(3) where 0 < it <= 1_000_000
+pub type AnyRate = Decimal(3)
+pub type KelvinPerMinute = AnyRate where 0 < it <= 1_000_000
+
+pub fn read_kelvin(text: Str) -> Kelvin? { Kelvin.of(try AnyKelvin.read(text)) }
+
+pub fn read_rate(text: Str) -> KelvinPerMinute? { KelvinPerMinute.of(try AnyRate.read(text)) }
 
 // Where an axis stands, in whatever unit the instrument uses for it.
 pub type Position = Decimal(6)

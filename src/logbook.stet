@@ -1,0 +1,100 @@
+// Reads a log of the script lines that were carried out, which README.md describes.
+import ./experiment { Experiment }
+import ./units { Kelvin, Name, Position, Seconds, Slot, read_kelvin, read_rate }
+
+pub data Invalid { line_number: Int, message: Text }
+
+// The label 007_gel_300K_near has the number 7, and the name gel_300K_near.
+pub data Label { text: Text, number: Int, name: Text }
+
+// A `count` line, and how the lines before it had left the instrument. `setting` is none unless
+// the axes stood at one of the experiment's settings.
+pub data Count { label: Label, seconds: Seconds, kelvin: Kelvin, setting: Size?, slot: Slot? }
+
+pub type Entry = ramp(Kelvin) | count(Count) | lost(Label) | fresh(sample: Name)
+
+pub fn parse(text: Str, experiment: Experiment) -> List<Entry> {
+  var reader = Reader { positions: List.filled(experiment.instrument.axes.size, none) }
+  for index, line in text.lines() {
+    (command, _) = line.cut('#')
+    reader.read(command.words().list(), experiment) catch mistake {
+      fail Invalid { line_number: index + 1, message: mistake.message }
+    }
+  }
+
+  reader.entries
+}
+
+data Mistake { message: Text }
+
+data Reader {
+  kelvin: Kelvin? = none,
+  positions: List<Position?>,
+  slot: Slot? = none,
+  counted_labels: Set<Text> = Set(),
+  entries: List<Entry> = [],
+}
+
+fn Reader.read(edit self, words: [Str], experiment: Experiment) {
+  match words {
+    [] => {}
+    ["ramp", target, rate] => {
+      kelvin = read_kelvin(target) else fail misfit(target, "a temperature")
+      if read_rate(rate) is none { fail misfit(rate, "a rate") }
+      @kelvin = kelvin
+      @entries.push(:ramp(kelvin))
+    }
+    ["wait", seconds] => _ = read_seconds(seconds)
+    ["move", name, to] => {
+      axis = experiment.instrument.axes.find_where(axis => axis.name == name)
+        else fail Mistake { message: "there's no axis named {name}" }
+      position = Position.read(to) else fail misfit(to, "a position")
+      @positions[axis] = position
+    }
+    ["slot", number] => {
+      slot = number.parse_digits(10) else fail misfit(number, "a slot")
+      @slot = slot
+    }
+    ["count", seconds, label] => @count(read_seconds(seconds), read_label(label), experiment)
+    ["lost", seconds, label] => {
+      _ = read_seconds(seconds)
+      @entries.push(:lost(read_label(label)))
+    }
+    ["fresh", name] => {
+      sample = experiment.samples.first_where(sample => sample.name == name)
+        else fail Mistake { message: "there's no sample named {name}" }
+      @entries.push(:fresh(sample.name))
+    }
+    else => fail misfit(words.join(" "), "a ramp, wait, move, slot, count, lost or fresh line")
+  }
+}
+
+fn Reader.count(edit self, seconds: Seconds, label: Label, experiment: Experiment) {
+  kelvin = @kelvin else fail Mistake { message: "this count comes before any ramp" }
+  if @counted_labels.has(label.text) {
+    fail Mistake { message: "{label.text} is on an earlier count line too" }
+  }
+
+  setting = experiment.instrument.settings.find_where(setting => {
+    setting.positions.map(position => some(position)) == @positions
+  })
+
+  @counted_labels.add(label.text)
+  @entries.push(:count(Count { label, seconds, kelvin, setting, slot: @slot }))
+}
+
+fn read_seconds(word: Str) -> Seconds {
+  if word.parse_digits(10) is some(number) and Seconds.of(number) is some(seconds) {
+    return seconds
+  }
+
+  fail misfit(word, "a time in whole seconds")
+}
+
+fn read_label(text: Str) -> Label {
+  (digits, name) = text.cut('_')
+  number = digits.parse_digits(10) else fail misfit(text, "a label that begins with a run's number")
+  Label { text, number, name: name else "" }
+}
+
+fn misfit(text: Str, expected: Str) -> Mistake { Mistake { message: "`{text}` isn't {expected}" } }

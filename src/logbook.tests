@@ -1,0 +1,85 @@
+import ./experiment_file
+import ./fixtures { small_file }
+
+fn entries(log: Str) -> List<Entry> { parse(log, experiment_file.parse(small_file)) }
+
+test "a count has the temperature, the setting and the slot that the log had reached" {
+  log = """
+    # Made by beamplan.
+
+    ramp 290.5 3
+    wait 100
+    move detector 8.0
+      move   chopper 6#by hand
+    slot 2
+    count 600 007_gel_290.5K_far
+    lost 600 8_gel  # the beam tripped
+    fresh gel
+    """
+  label = Label { text: "007_gel_290.5K_far", number: 7, name: "gel_290.5K_far" }
+  expect entries(each("", "\u{feff}") + log.replace("\n", each("\n", "\r\n"))) == [
+    :ramp(290.5),
+    :count(Count { label, seconds: 600, kelvin: 290.5, setting: 1, slot: 2 }),
+    :lost(Label { text: "8_gel", number: 8, name: "gel" }),
+    :fresh("gel"),
+  ]
+}
+
+test "a count has no setting unless every axis is in its place" {
+  moves = each("", "move detector 2", "move detector 3\nmove chopper 6")
+  expect entries("ramp 300 6\n{moves}\ncount 1 1_a")[1]
+    is :count(Count { setting: none, slot: none, .. })
+}
+
+fn complaint(log: Str) -> Text {
+  _ = entries(log) catch Invalid(e) { return "{e.line_number}: {e.message}" }
+  "accepted"
+}
+
+test "the first mistake is refused, with its line" {
+  expect complaint("# a\n\nmove slit 2\nstop") == "3: there's no axis named slit"
+  expect complaint("fresh quartz") == "1: there's no sample named quartz"
+  expect complaint("slot 2\ncount 1 1_a") == "2: this count comes before any ramp"
+  expect complaint("ramp 300 6\ncount 1 1_a\ncount 2 1_a")
+    == "3: 1_a is on an earlier count line too"
+  expect complaint("ramp 300 6\n{each("count", "lost")} 1 gel_300K_near")
+    == "2: `gel_300K_near` isn't a label that begins with a run's number"
+}
+
+test "a malformed line is refused" {
+  lines = [
+    "stop",
+    "Ramp 300 6",
+    "ramp 300",
+    "ramp 300 6 1",
+    "ramp hot 6",
+    "ramp 0 6",
+    "ramp 300.0001 6",
+    "ramp 1000001 6",
+    "ramp 300 0",
+    "wait",
+    "wait 5m",
+    "wait -1",
+    "wait 1000000001",
+    "move detector",
+    "move detector far",
+    "slot -1",
+    "slot 1.5",
+    "count 600",
+    "count 1.5 1_a",
+    "count 1 1_a b",
+    "count 1 _a",
+    "count 1 -1_a",
+    "count 1 1a_b",
+    "lost 1_a",
+    "lost x 1_a",
+    "lost 1 9223372036854775808_a",
+    "fresh",
+    "fresh gel salt",
+  ]
+  for line in lines { expect complaint("ramp 300 6\n{line}").starts_with("2: ") }
+}
+
+test "only the whole label of a count has to be unique" {
+  expect complaint("lost 1 1_a\nramp 300 6\ncount 1 1_a\nlost 1 1_a\ncount 1 1_b") == "accepted"
+}
