@@ -25,6 +25,10 @@ pub fn parse(text: Str, experiment: Experiment) -> List<Entry> {
   reader.entries
 }
 
+pub fn counts(log: [Entry]) -> List<Count> {
+  log.filter_map(entry => if entry is :count(count) { count } else { none })
+}
+
 data Mistake { message: Text }
 
 data Reader {

@@ -33,13 +33,18 @@ fn command_line(change: Change, instrument: Instrument) -> Text {
 
 // The name that a run's data is saved under. Its number keeps it apart from every other.
 fn label(index: Size, run: Run, experiment: Experiment) -> Text {
+  "{(index + 1).zero_pad(3)}_{run_name(run, experiment)}"
+}
+
+// A run's label, after its number.
+pub fn run_name(run: Run, experiment: Experiment) -> Text {
   subject = match run {
     :measurement(measurement) => "{measurement.sample.name}"
     :background(background) => "empty-{experiment.holders[background.conditions.holder].name}"
   }
 
   setting = experiment.instrument.settings[run.conditions().setting].name
-  "{(index + 1).zero_pad(3)}_{subject}_{number_text(run.kelvin())}K_{setting}"
+  "{subject}_{number_text(run.kelvin())}K_{setting}"
 }
 
 data PairRow is csv.Csv {

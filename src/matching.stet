@@ -1,0 +1,76 @@
+// Works out which measurement or background each of a log's counts was.
+import ./experiment { Conditions, Experiment, Measurement }
+import ./history { Finished }
+import ./logbook { Count }
+import ./runs { Run, with_backgrounds }
+import ./script { run_name }
+import ./units { Kelvin }
+
+// `unfinished` is in the file's order, and the rest is in the log's.
+pub data Matches {
+  finished: List<Finished>,
+  unfinished: List<Measurement>,
+  backgrounds: Map<Conditions, List<Count>>,
+}
+
+// All that a count has to share with a run. The slot isn't part of it, since the rack may have been
+// loaded differently on another night.
+data Identity { name: Text, kelvin: Kelvin, setting: Size? }
+
+fn identity_of(run: Run, experiment: Experiment) -> Identity {
+  Identity {
+    name: run_name(run, experiment),
+    kelvin: run.kelvin(),
+    setting: run.conditions().setting,
+  }
+}
+
+pub fn match_counts(counts: [Count], experiment: Experiment) -> Matches {
+  claim every wanted: Measurement {
+    result.finished.count(done => done.measurement == wanted) + result.unfinished.count_of(wanted)
+      == experiment.measurements.count_of(wanted)
+  }
+
+  claim every done in result.finished { done.count.seconds >= done.measurement.seconds }
+
+  queues = measurement_queues(experiment)
+  empties = background_runs(experiment)
+  var waiting = experiment.measurements.map(wanted => some(wanted))
+  var finished = List<Finished>(), backgrounds = Map<Conditions, List<Count>>()
+  for count in counts {
+    identity = Identity { name: count.label.name, kelvin: count.kelvin, setting: count.setting }
+
+    // A sample that's called empty-can has labels like those of the holder called can.
+    slot_decides = queues.has(identity) and empties.has(identity)
+    if empties.get(identity) is some(empty)
+        and (not slot_decides or count.slot == empty.setup().slot) {
+      backgrounds.get_or_insert(empty.conditions(), []).push(count)
+    } else if queues.get(identity) is some(queue) {
+      index = queue.first_where(index => {
+        waiting[index] is some(wanted)
+          and wanted.seconds <= count.seconds
+          and (not slot_decides or count.slot == wanted.sample.slot)
+      }) else continue
+
+      measurement = waiting[index] else panic("it was found among those waiting")
+      finished.push(Finished { measurement, count })
+      waiting[index] = none
+    }
+  }
+
+  Matches { finished, unfinished: waiting.filter_map(wanted => wanted), backgrounds }
+}
+
+// Returns the indexes of the measurements with each identity, in the order that they're finished.
+fn measurement_queues(experiment: Experiment) -> Map<Identity, List<Int>> {
+  wanted = experiment.measurements
+  List
+    .filled_by(wanted.size, index => index)
+    .sorted_by(index => (-wanted[index].seconds, wanted[index].priority))
+    .group_by(index => identity_of(:measurement(wanted[index]), experiment))
+}
+
+fn background_runs(experiment: Experiment) -> Map<Identity, Run> {
+  runs = with_backgrounds(experiment.measurements, experiment.holders)
+  Map.of(runs.filter(run => run is :background(_)), run => (identity_of(run, experiment), run))
+}
