@@ -1,5 +1,6 @@
 // What a scientist asks for, with its names resolved and its combinations expanded.
 import time
+import ./history { History }
 import ./instrument { Instrument }
 import ./units { Kelvin, Name, Seconds, Slot }
 
@@ -24,7 +25,8 @@ pub data Measurement {
   priority: Priority,
 }
 
-// `samples` and `measurements` are in the order of the file.
+// `samples` and `measurements` are in the order of the file. Work that the history has finished or
+// ruled out is no longer in `measurements`.
 pub data Experiment {
   granted_seconds: Seconds,
   starts_at: time.TimeOfDay?,
@@ -32,4 +34,5 @@ pub data Experiment {
   holders: List<Holder>,
   samples: List<Sample>,
   measurements: List<Measurement>,
+  history: History = History {},
 }

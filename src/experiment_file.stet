@@ -45,10 +45,12 @@ data MeasureEntry {
   where not kelvin.is_empty(), "needs at least one temperature",
     not settings.is_empty(), "needs at least one setting"
 
-pub fn parse(text: Str) -> Experiment {
+// If there's a log, `carry_on` checks the start temperature, since a sample may be changed already.
+pub fn parse(text: Str, has_log: Bool = false) -> Experiment {
   claim if succeeds {
     every wanted in result.measurements {
-      is_well_placed(wanted.sample, result.instrument.start, result.holders)
+      result.samples.has(wanted.sample)
+        and is_well_placed(wanted.sample, result.instrument.start, result.holders, has_log)
     }
   }
 
@@ -64,10 +66,12 @@ pub fn parse(text: Str) -> Experiment {
   var samples = List<Sample>(), measurements = List<Measurement>()
   for name, entry in file.samples {
     invariant every wanted in measurements {
-      is_well_placed(wanted.sample, instrument.start, holders)
+      samples.has(wanted.sample)
+        and is_well_placed(wanted.sample, instrument.start, holders, has_log)
     }
 
-    sample = read_sample(name, entry, instrument.start)
+    sample = Sample { name, slot: entry.slot, irreversible_from: entry.irreversible_from }
+    if not has_log { check_start(sample, instrument.start) }
     holder = holders.find_where(holder => holder.name == entry.holder)
       else fail Invalid { message: "sample {name}: there's no holder named {entry.holder}" }
     for request in entry.measure {
@@ -90,8 +94,8 @@ pub fn parse(text: Str) -> Experiment {
 
 // The rules on heating and backgrounds take it that a sample doesn't start out spoiled, and isn't
 // in the slot of a holder that's meant to be empty.
-spec fn is_well_placed(sample: Sample, start: Kelvin, holders: [Holder]) -> Bool {
-  (if sample.irreversible_from is some(limit) { start < limit } else { true })
+spec fn is_well_placed(sample: Sample, start: Kelvin, holders: [Holder], has_log: Bool) -> Bool {
+  (if sample.irreversible_from is some(limit) { has_log or start < limit } else { true })
     and every holder in holders { holder.slot != sample.slot }
 }
 
@@ -166,12 +170,11 @@ fn read_setting(name: Name, positions: Map<Name, Position>, axes: [Axis]) -> Set
   }
 }
 
-fn read_sample(name: Name, entry: SampleEntry, start: Kelvin) -> Sample {
-  if entry.irreversible_from is some(limit) and limit <= start {
-    fail Invalid { message: "sample {name}: irreversible_from must be above the start temperature" }
+pub fn check_start(sample: Sample, start: Kelvin) {
+  if sample.irreversible_from is some(limit) and limit <= start {
+    message = "sample {sample.name}: irreversible_from must be above the start temperature"
+    fail Invalid { message }
   }
-
-  Sample { name, slot: entry.slot, irreversible_from: entry.irreversible_from }
 }
 
 // Each of the temperatures with each of the settings' names.

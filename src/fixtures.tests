@@ -1,6 +1,9 @@
 // Values that several modules' tests share.
-import ./experiment { Conditions, Holder, Measurement, Priority, Sample }
+import ./carry_on { carry_on }
+import ./experiment { Conditions, Experiment, Holder, Measurement, Priority, Sample }
+import ./experiment_file
 import ./instrument { Axis, Instrument, Setting }
+import ./logbook
 import ./units { Kelvin, Seconds, Slot }
 
 // It starts at 300 K, and takes 10 s to heat by a kelvin and 20 s to cool by one.
@@ -45,6 +48,12 @@ pub const small_file = """
     }
   }
   """
+
+// What's left of the file's experiment after the log.
+pub fn carried_on(file: Str, log: Str) -> Experiment {
+  experiment = experiment_file.parse(file, has_log: true)
+  carry_on(experiment, logbook.parse(log, experiment))
+}
 
 pub const two_holders: List<Holder> = [
   Holder { name: "quartz", slot: 10, count_seconds: none },

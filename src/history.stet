@@ -1,6 +1,7 @@
 // What earlier scripts did, as far as it matters to the next plan.
-import ./experiment { Conditions, Measurement }
+import ./experiment { Conditions, Measurement, Sample }
 import ./logbook { Count }
+import ./units { Kelvin }
 
 pub data Finished { measurement: Measurement, count: Count }
 
@@ -8,4 +9,6 @@ pub data Finished { measurement: Measurement, count: Count }
 pub data History {
   finished: List<Finished> = [],
   backgrounds: Map<Conditions, List<Count>> = Map(),
+  changed: Map<Sample, Kelvin> = Map(),  // The hottest that each changed sample has been.
+  ruled_out: List<Measurement> = [],     // The unfinished work that's cooler, in the file's order.
 }

@@ -1,0 +1,101 @@
+// Takes out of an experiment the work that a log has finished, or has ruled out by heating.
+import ./experiment { Experiment, Measurement, Sample }
+import ./experiment_file { check_start }
+import ./history { History }
+import ./logbook { Entry }
+import ./matching { match_counts }
+import ./units { Kelvin }
+
+// The temperature of this entry, if it's a ramp that changed the portion that's now in the rack.
+spec fn heating_at(log: [Entry], at: Int, sample: Sample) -> Kelvin? {
+  some(:ramp(kelvin)) = log.get(at) else return none
+  is_replaced = any later in at..log.size { log[later] is :fresh(name) and name == sample.name }
+  if kelvin >= try sample.irreversible_from and not is_replaced { kelvin } else { none }
+}
+
+spec fn is_too_cool(wanted: Measurement, log: [Entry], start: Kelvin) -> Bool {
+  any at in 0..log.size {
+    heating_at(log, at, wanted.sample) is some(kelvin)
+      and (wanted.conditions.kelvin < kelvin or wanted.conditions.kelvin < start)
+  }
+}
+
+// Fails if the start temperature would change a sample that the log hasn't changed.
+pub fn carry_on(experiment: Experiment, log: [Entry]) -> Experiment {
+  proved require every wanted in experiment.measurements { experiment.samples.has(wanted.sample) }
+
+  // Whatever was asked for is finished, ruled out or left to be planned, and nothing else is.
+  claim if succeeds {
+    every wanted: Measurement {
+      result.history.finished.count(done => done.measurement == wanted)
+          + result.history.ruled_out.count_of(wanted)
+          + result.measurements.count_of(wanted)
+        == experiment.measurements.count_of(wanted)
+    }
+  }
+
+  claim if succeeds {
+    every wanted in result.measurements {
+      not is_too_cool(wanted, log, experiment.instrument.start)
+    }
+  }
+
+  claim if succeeds {
+    every wanted in result.history.ruled_out {
+      is_too_cool(wanted, log, experiment.instrument.start)
+    }
+  }
+
+  // A sample may start at its limit or above just when the log has already changed it.
+  claim succeeds == every sample in experiment.samples {
+    if sample.irreversible_from is some(limit) and experiment.instrument.start >= limit {
+      any at in 0..log.size { heating_at(log, at, sample) is not none }
+    }
+  }
+
+  start = experiment.instrument.start
+  var changed = Map<Sample, Kelvin>()
+  for sample in experiment.samples {
+    if hottest_heating(log, sample) is some(hottest) {
+      changed[sample] = max(hottest, start)
+    } else {
+      check_start(sample, start)
+    }
+  }
+
+  matches = match_counts(logbook.counts(log), experiment)
+  var left = List<Measurement>(), ruled_out = List<Measurement>()
+  for wanted in matches.unfinished {
+    if changed.get(wanted.sample) is some(hottest) and wanted.conditions.kelvin < hottest {
+      ruled_out.push(wanted)
+    } else {
+      left.push(wanted)
+    }
+  }
+
+  Experiment {
+    ..experiment,
+    measurements: left,
+    history: History {
+      finished: matches.finished,
+      backgrounds: matches.backgrounds,
+      changed,
+      ruled_out,
+    },
+  }
+}
+
+// Returns the hottest ramp since the sample was last fresh, if that changed it for good.
+fn hottest_heating(log: [Entry], sample: Sample) -> Kelvin? {
+  claim every at in 0..log.size {
+    if heating_at(log, at, sample) is some(kelvin) { result is some(hottest) and kelvin <= hottest }
+  }
+
+  claim result is none or any at in 0..log.size { heating_at(log, at, sample) == result }
+
+  limit = try sample.irreversible_from
+  since = log.find_last_where(entry => entry is :fresh(name) and name == sample.name) else 0
+  ramps = log[since..].filter_map(entry => if entry is :ramp(kelvin) { kelvin } else { none })
+  hottest = try ramps.max()
+  if hottest >= limit { hottest } else { none }
+}
