@@ -4,6 +4,7 @@ import ./experiment_file { check_start }
 import ./history { History }
 import ./logbook { Entry }
 import ./matching { match_counts }
+import ./runs { longest_seconds }
 import ./units { Kelvin }
 
 // The temperature of this entry, if it's a ramp that changed the portion that's now in the rack.
@@ -78,6 +79,7 @@ pub fn carry_on(experiment: Experiment, log: [Entry]) -> Experiment {
     measurements: left,
     history: History {
       finished: matches.finished,
+      longest: longest_seconds(matches.finished.map(done => :measurement(done.measurement)), Map()),
       backgrounds: matches.backgrounds,
       changed,
       ruled_out,

@@ -1,13 +1,14 @@
 // What earlier scripts did, as far as it matters to the next plan.
 import ./experiment { Conditions, Measurement, Sample }
 import ./logbook { Count }
-import ./units { Kelvin }
+import ./units { Kelvin, Seconds }
 
 pub data Finished { measurement: Measurement, count: Count }
 
 // `finished`, and each list of `backgrounds`, is in the log's order.
 pub data History {
   finished: List<Finished> = [],
+  longest: Map<Conditions, Seconds> = Map(),  // The most that any finished work asked for.
   backgrounds: Map<Conditions, List<Count>> = Map(),
   changed: Map<Sample, Kelvin> = Map(),  // The hottest that each changed sample has been.
   ruled_out: List<Measurement> = [],     // The unfinished work that's cooler, in the file's order.

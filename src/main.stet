@@ -56,20 +56,26 @@ fn run(options: Options) {
   // All three files are written from the one plan that's proved, for the experiment that was read.
   claim before save(_, documents, _) {
     any read_experiment(_) returned experiment {
-      chosen = plan.make(experiment)
-      stages = timeline.stages(chosen.runs, experiment.instrument)
-      documents.script == script.script(stages, experiment)
-        and documents.pairs == script.pairs(chosen.runs, experiment)
-        and documents.timetable.ends_with(report.timetable(chosen, stages, experiment))
+      any plan.make(planned) returned chosen {
+        stages = timeline.stages(chosen.runs, experiment.instrument)
+        identical(planned, experiment)
+          and documents.script == script.script(stages, experiment)
+          and documents.pairs == script.pairs(chosen.runs, experiment)
+          and documents.timetable.ends_with(report.timetable(chosen, stages, experiment))
+      }
     }
   }
 
   claim never uses files except [read_experiment, save]
 
   experiment = read_experiment(options.experiment.path())
-  chosen = plan.make(experiment)
+  granted = hms(experiment.granted_seconds)
+  chosen = plan.make(experiment) catch _ {
+    message = "the backgrounds that are owed to finished work don't fit in {granted}"
+    fail Failure { problem: :nothing_fits, message }
+  }
+
   if chosen.runs.is_empty() {
-    granted = hms(experiment.granted_seconds)
     message = "no measurement fits in {granted}, with its background and the time to set up"
     fail Failure { problem: :nothing_fits, message }
   }

@@ -6,7 +6,8 @@ import ./heating { coolest_first, is_coolest_first, nothing_is_spoiled, spoils }
 import ./instrument { Setup }
 import ./order { arrange }
 import ./runs {
-  Run, background_count, backgrounds_suit, is_paired, measurement_count, with_backgrounds,
+  Run, background_count, background_for, can_reuse, backgrounds_suit, is_paired, measurement_count,
+  with_backgrounds,
 }
 import ./timeline { time_after, time_of_two, total_seconds }
 import ./units { Kelvin }
@@ -15,10 +16,16 @@ import ./units { Kelvin }
 // important first.
 pub data Plan { runs: List<Run>, too_long: List<Measurement>, trimmed: List<Measurement> }
 
+pub data OwedTooLong {}
+
+pub spec fn has_its_backgrounds(runs: [Run], experiment: Experiment) -> Bool {
+  is_paired(runs, experiment.holders, experiment.history)
+    and backgrounds_suit(runs, experiment.holders, experiment.history)
+}
+
 // The rules that any script has to keep.
 pub spec fn is_sound(runs: [Run], experiment: Experiment) -> Bool {
-  is_paired(runs)
-    and backgrounds_suit(runs, experiment.holders)
+  has_its_backgrounds(runs, experiment)
     and nothing_is_spoiled(runs)
     and time_after(runs, experiment.instrument, runs.size) <= experiment.granted_seconds
 }
@@ -33,22 +40,23 @@ spec fn measures(runs: [Run], measurements: [Measurement]) -> Bool {
 // These have just the backgrounds that they need, and take too long when they go from the coolest
 // to the hottest. That's the plain order, and a search may have missed a quicker one.
 spec fn overruns(runs: [Run], experiment: Experiment) -> Bool {
-  is_paired(runs)
-    and backgrounds_suit(runs, experiment.holders)
+  has_its_backgrounds(runs, experiment)
     and is_coolest_first(runs)
     and time_after(runs, experiment.instrument, runs.size) > experiment.granted_seconds
 }
 
 // The time to set up for this measurement and count it, and then to put its empty holder in the
-// beam and count that.
+// beam and count that, unless the log has that background. Other owed backgrounds are left out.
 spec fn seconds_alone(measurement: Measurement, experiment: Experiment) -> Int {
   Measurement { sample, conditions, seconds, .. } = measurement
   holder = experiment.holders.get(conditions.holder) else return 0
   setup = Setup { kelvin: conditions.kelvin, setting: conditions.setting, slot: sample.slot }
-  experiment.instrument.needed_seconds(none, setup)
-    + seconds
+  measuring = experiment.instrument.needed_seconds(none, setup) + seconds
+  longest = max(seconds, experiment.history.longest.get(conditions) else 0)
+  if can_reuse(conditions, longest, experiment.holders, experiment.history) { return measuring }
+  measuring
     + (if holder.slot == sample.slot { 0 } else { experiment.instrument.slot_seconds })
-    + (holder.count_seconds else seconds)
+    + (holder.count_seconds else longest)
 }
 
 spec fn fits_alone(measurement: Measurement, experiment: Experiment) -> Bool {
@@ -60,47 +68,59 @@ spec fn spares_or_outranks(kept: Measurement, dropped: Measurement) -> Bool {
 }
 
 pub fn make(experiment: Experiment) -> Plan {
-  claim is_sound(result.runs, experiment)
+  // It only gives up if the owed backgrounds overrun with no measurement at all.
+  claim if fails { are_too_many([], experiment) }
+  claim if succeeds { is_sound(result.runs, experiment) }
 
   // Whatever was asked for is measured or dropped, and nothing else is.
-  claim every wanted: Measurement {
-    result.runs.count_of(:measurement(wanted))
-        + result.too_long.count_of(wanted)
-        + result.trimmed.count_of(wanted)
-      == experiment.measurements.count_of(wanted)
+  claim if succeeds {
+    every wanted: Measurement {
+      result.runs.count_of(:measurement(wanted))
+          + result.too_long.count_of(wanted)
+          + result.trimmed.count_of(wanted)
+        == experiment.measurements.count_of(wanted)
+    }
   }
 
   // Nothing is trimmed while something less important is measured.
   claim every kept: Measurement {
-    if result.runs.count_of(:measurement(kept)) > 0 {
+    if succeeds and result.runs.count_of(:measurement(kept)) > 0 {
       every dropped in result.trimmed { kept.priority <= dropped.priority }
     }
   }
 
   // Only more important work may heat a sample so that its trimmed work can't be made up later.
   claim every kept: Measurement {
-    if result.runs.count_of(:measurement(kept)) > 0 {
+    if succeeds and result.runs.count_of(:measurement(kept)) > 0 {
       every dropped in result.trimmed { spares_or_outranks(kept, dropped) }
     }
   }
 
-  // Only what wouldn't fit alone is set aside. If anything else is left, something is measured.
-  claim every wanted in result.too_long { not fits_alone(wanted, experiment) }
-  claim every wanted in result.trimmed { fits_alone(wanted, experiment) }
-  claim if result.runs.is_empty() { result.trimmed.is_empty() }
+  // Only what wouldn't fit alone is set aside. If anything else is left, something is run.
+  claim if succeeds {
+    every wanted in result.too_long { not fits_alone(wanted, experiment) }
+  }
+
+  claim if succeeds {
+    every wanted in result.trimmed { fits_alone(wanted, experiment) }
+  }
+
+  claim if succeeds and result.runs.is_empty() { result.trimmed.is_empty() }
 
   // No plan at all could have measured what's set aside, whatever else it held and in any order.
-  claim every wanted in result.too_long {
-    every other: List<Run> {
-      if other.has(:measurement(wanted)) { not is_sound(other, experiment) }
+  claim if succeeds {
+    every wanted in result.too_long {
+      every other: List<Run> {
+        if other.has(:measurement(wanted)) { not is_sound(other, experiment) }
+      }
     }
   } by {
     company_saves_no_time(other, wanted, experiment)
   }
 
   // Work is only trimmed if the plan overruns with just the most important of it added.
-  claim is_ranked(result.trimmed)
-  claim if result.trimmed.first() is some(next) {
+  claim if succeeds { is_ranked(result.trimmed) }
+  claim if succeeds and result.trimmed.first() is some(next) {
     any longer: List<Run> {
       overruns(longer, experiment) and every wanted: Measurement {
         longer.count_of(:measurement(wanted))
@@ -146,8 +166,7 @@ fn rank(experiment: Experiment) -> (List<Measurement>, List<Measurement>) {
 
   var possible = List<Measurement>(), too_long = List<Measurement>()
   for measurement in experiment.measurements {
-    proof alone_in_any_order(measurement, experiment)
-    if fit([measurement], experiment) is none {
+    if is_too_long(measurement, experiment) {
       too_long.push(measurement)
     } else {
       possible.push(measurement)
@@ -161,6 +180,17 @@ fn rank(experiment: Experiment) -> (List<Measurement>, List<Measurement>) {
     possible.sorted_by(wanted => importance(wanted, limit)),
     too_long.sorted_by(wanted => importance(wanted, limit)),
   )
+}
+
+fn is_too_long(measurement: Measurement, experiment: Experiment) -> Bool {
+  claim result == not fits_alone(measurement, experiment)
+
+  Measurement { conditions, seconds, .. } = measurement
+  longest = max(seconds, experiment.history.longest.get(conditions) else 0)
+  background = background_for(conditions, longest, experiment.holders)
+  var runs: List<Run> = [:measurement(measurement)]
+  if background.reusable(experiment.history) is none { runs.push(:background(background)) }
+  total_seconds(runs, experiment.instrument) > experiment.granted_seconds
 }
 
 // The lowest value is the most important. Within a priority, work that changes any of the rack's
@@ -179,15 +209,24 @@ spec fn are_too_many(measurements: [Measurement], experiment: Experiment) -> Boo
 // Returns how many of the measurements fit, counting from the first, and their runs. Ordering is
 // too slow to repeat for each one that's dropped, so this is a binary search.
 fn fit_most(measurements: [Measurement], experiment: Experiment) -> (Size, List<Run>) {
-  claim result.0 <= measurements.size
-  claim is_sound(result.1, experiment) and measures(result.1, measurements[..result.0])
+  claim if fails { are_too_many([], experiment) }
+  claim if succeeds { result.0 <= measurements.size }
+  claim if succeeds {
+    is_sound(result.1, experiment) and measures(result.1, measurements[..result.0])
+  }
 
   // It only stops where one more wouldn't fit.
-  claim result.0 == measurements.size or fit(measurements[..result.0 + 1], experiment) is none
-  claim result.0 == measurements.size or are_too_many(measurements[..result.0 + 1], experiment)
+  claim if succeeds and result.0 < measurements.size {
+    fit(measurements[..result.0 + 1], experiment) is none
+  }
+
+  claim if succeeds and result.0 < measurements.size {
+    are_too_many(measurements[..result.0 + 1], experiment)
+  }
 
   if fit(measurements, experiment) is some(runs) { return (measurements.size, runs) }
-  var enough: Size = 0, too_many = measurements.size, best = List<Run>()
+  var best = fit([], experiment) else fail OwedTooLong {}
+  var enough: Size = 0, too_many = measurements.size
   while too_many - enough > 1 {
     count = (enough + too_many) / 2
     if fit(measurements[..count], experiment) is some(runs) {
@@ -206,10 +245,10 @@ fn fit(measurements: [Measurement], experiment: Experiment) -> List<Run>? {
   claim if result is some(runs) { is_sound(runs, experiment) and measures(runs, measurements) }
   claim if result is none { are_too_many(measurements, experiment) }
 
-  unordered = with_backgrounds(measurements, experiment.holders)
+  unordered = with_backgrounds(measurements, experiment.holders, experiment.history)
   spec plain_order = coolest_first(unordered)
   prove measures(plain_order, measurements)
-  prove is_paired(plain_order) and backgrounds_suit(plain_order, experiment.holders)
+  prove has_its_backgrounds(plain_order, experiment)
   prove plain_order.sum(run => run.seconds()) == unordered.sum(run => run.seconds())
 
   // No order can help if the counting alone takes too long.

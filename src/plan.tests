@@ -1,4 +1,6 @@
 import ./fixtures { Wish, measure, small_instrument, two_holders }
+import ./history { History }
+import ./logbook { Count, Label }
 import ./units { Seconds }
 
 fn experiment_of(granted_seconds: Seconds, measurements: [Measurement]) -> Experiment {
@@ -71,4 +73,55 @@ test "with time for the slowest order, nothing is dropped" (wishes: List<Wish>) 
   // No count takes over 1800 s, and no change over 1400 s.
   plan = make(experiment_of(wishes.size * 2 * 3200, wishes.map(wish => wish.measurement())))
   expect plan.too_long.is_empty() and plan.trimmed.is_empty()
+}
+
+// The experiment after a log that finished `done`, and has backgrounds of these lengths for it.
+fn after(done: Measurement, backgrounds: [Seconds], experiment: Experiment) -> Experiment {
+  label = Label { text: "1_a", number: 1, name: "a" }
+  Measurement { conditions, .. } = done
+  counts = backgrounds.map(seconds => {
+    Count { label, seconds, kelvin: conditions.kelvin, setting: conditions.setting, slot: none }
+  })
+
+  history = History {
+    longest: Map.of_pairs([(conditions, done.seconds)]),
+    backgrounds: Map.of_pairs([(conditions, counts)]),
+  }
+
+  Experiment { ..experiment, history }
+}
+
+fn background_lengths(plan: Plan) -> List<Seconds> {
+  plan.runs.filter(run => run is :background(_)).map(run => run.seconds())
+}
+
+test "a background that's reused takes no time" {
+  expect make(after(first, [600, 599], experiment_of(787, [first]))).runs == [:measurement(first)]
+  expect make(after(first, [600], experiment_of(786, [first]))).too_long == [first]
+}
+
+test "a new background is long enough for the finished work and the planned work" {
+  short = measure(2, 300, seconds: 60)
+  expect background_lengths(make(after(first, [599], experiment_of(9000, [short])))) == [600]
+  expect background_lengths(make(after(short, [each(59, 599)], experiment_of(9000, [first]))))
+    == [600]
+}
+
+test "an owed background outranks every priority, and has to fit" {
+  other = measure(2, 300, setting: 1, seconds: 60)
+  plan = make(after(measure(1, 300, priority: 9), [], experiment_of(787, [other])))
+  expect background_lengths(plan) == [600] and plan.trimmed == [other]
+  expect make(after(first, [], experiment_of(786, [other]))) fails OwedTooLong {}
+}
+
+test "a measurement's own background is as long as the finished work that shares it" {
+  short = measure(2, 300, seconds: 60)
+  expect make(after(first, [60], experiment_of(853, [short]))).too_long == [short]
+  expect make(after(first, [60], experiment_of(854, [short]))).runs.size == 2
+}
+
+test "a hot owed background waits for a fresh sample's cool work" {
+  cool = measure(1, 200, irreversible_from: 301)
+  plan = make(after(measure(1, 301), [], experiment_of(9000, [cool])))
+  expect plan.runs.map(run => run.kelvin()) == [200, 200, 301]
 }

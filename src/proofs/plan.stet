@@ -4,9 +4,7 @@ part of plan
 // A measurement and its background take the same time, whichever goes first.
 proof fn alone_in_any_order(measurement: Measurement, experiment: Experiment) {
   claim every runs: List<Run> {
-    if measures(runs, [measurement])
-        and is_paired(runs)
-        and backgrounds_suit(runs, experiment.holders) {
+    if measures(runs, [measurement]) and has_its_backgrounds(runs, experiment) {
       time_after(runs, experiment.instrument, runs.size) == seconds_alone(measurement, experiment)
     }
   } by {
@@ -15,7 +13,7 @@ proof fn alone_in_any_order(measurement: Measurement, experiment: Experiment) {
 }
 
 proof fn time_alone(runs: [Run], measurement: Measurement, experiment: Experiment) {
-  require measures(runs, [measurement]), is_paired(runs), backgrounds_suit(runs, experiment.holders)
+  require measures(runs, [measurement]), has_its_backgrounds(runs, experiment)
   claim time_after(runs, experiment.instrument, runs.size) == seconds_alone(measurement, experiment)
 
   conditions = measurement.conditions
