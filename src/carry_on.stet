@@ -2,7 +2,7 @@
 import ./experiment { Experiment, Measurement, Sample }
 import ./experiment_file { check_start }
 import ./history { History }
-import ./logbook { Entry }
+import ./logbook { Count, Entry }
 import ./matching { match_counts }
 import ./runs { longest_seconds }
 import ./units { Kelvin }
@@ -47,6 +47,29 @@ pub fn carry_on(experiment: Experiment, log: [Entry]) -> Experiment {
     }
   }
 
+  // Backgrounds are chosen by `longest`, so it has to be true of just the finished work.
+  claim if succeeds {
+    every done in result.history.finished {
+      result.history.longest.get(done.measurement.conditions) is some(most)
+        and done.measurement.seconds <= most
+    }
+  }
+
+  claim if succeeds {
+    every conditions, most in result.history.longest {
+      any done in result.history.finished {
+        done.measurement.conditions == conditions and done.measurement.seconds == most
+      }
+    }
+  }
+
+  // No new run takes a number from the log.
+  claim every entry in log {
+    if succeeds and entry is :count(Count { label, .. }) | :lost(label) {
+      every index: Size { result.history.run_number(index) > label.number }
+    }
+  }
+
   // A sample may start at its limit or above just when the log has already changed it.
   claim succeeds == every sample in experiment.samples {
     if sample.irreversible_from is some(limit) and experiment.instrument.start >= limit {
@@ -78,6 +101,7 @@ pub fn carry_on(experiment: Experiment, log: [Entry]) -> Experiment {
     ..experiment,
     measurements: left,
     history: History {
+      last_number: logbook.highest_number(log),
       finished: matches.finished,
       longest: longest_seconds(matches.finished.map(done => :measurement(done.measurement)), Map()),
       backgrounds: matches.backgrounds,

@@ -29,6 +29,20 @@ pub fn counts(log: [Entry]) -> List<Count> {
   log.filter_map(entry => if entry is :count(count) { count } else { none })
 }
 
+// Returns 0 if there are no runs.
+pub fn highest_number(log: [Entry]) -> Int {
+  claim every entry in log {
+    if entry is :count(Count { label, .. }) | :lost(label) { label.number <= result }
+  }
+
+  var highest = 0
+  for entry in log {
+    if entry is :count(Count { label, .. }) | :lost(label) { highest = max(highest, label.number) }
+  }
+
+  highest
+}
+
 data Mistake { message: Text }
 
 data Reader {

@@ -83,3 +83,9 @@ test "a malformed line is refused" {
 test "only the whole label of a count has to be unique" {
   expect complaint("lost 1 1_a\nramp 300 6\ncount 1 1_a\nlost 1 1_a\ncount 1 1_b") == "accepted"
 }
+
+test "the highest number may be anywhere, and on a lost line" {
+  expect highest_number(entries("ramp 300 6")) == 0
+  expect highest_number(entries("ramp 300 6\n{each("count", "lost")} 1 1000_a\ncount 1 999_a"))
+    == 1000
+}

@@ -31,7 +31,7 @@ fn run_row(index: Size, stage: Stage, experiment: Experiment) -> List<Text> {
   }
 
   [
-    "{index + 1}",
+    "{experiment.history.run_number(index)}",
     clock(stage.start, experiment.starts_at),
     clock(stage.count_start(), experiment.starts_at),
     clock(stage.end(), experiment.starts_at),

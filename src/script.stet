@@ -1,7 +1,9 @@
 // Writes the instrument's command script, and the table that pairs up the runs that it makes.
 import csv
-import ./experiment { Conditions, Experiment }
+import ./experiment { Experiment, Measurement }
 import ./instrument { Change, Instrument }
+import ./logbook { Count }
+import ./pairing { partners }
 import ./runs { Run }
 import ./timeline { Stage }
 import ./units { hms, number_text }
@@ -14,7 +16,8 @@ pub fn script(stages: [Stage], experiment: Experiment) -> Text {
   start = number_text(experiment.instrument.start)
   var text = "{signature} The times assume that the rack starts at {start} K.\n"
   for index, stage in stages {
-    text += "\n# Run {index + 1}, from {hms(stage.start)} to {hms(stage.end())}\n"
+    number = experiment.history.run_number(index)
+    text += "\n# Run {number}, from {hms(stage.start)} to {hms(stage.end())}\n"
     for change in stage.changes { text += "{command_line(change, experiment.instrument)}\n" }
     text += "count {stage.run.seconds()} {label(index, stage.run, experiment)}\n"
   }
@@ -33,7 +36,8 @@ fn command_line(change: Change, instrument: Instrument) -> Text {
 
 // The name that a run's data is saved under. Its number keeps it apart from every other.
 fn label(index: Size, run: Run, experiment: Experiment) -> Text {
-  "{(index + 1).zero_pad(3)}_{run_name(run, experiment)}"
+  number = "{experiment.history.run_number(index)}".pad_start(3, '0')
+  "{number}_{run_name(run, experiment)}"
 }
 
 // A run's label, after its number.
@@ -62,44 +66,46 @@ pub fn is_pairs(file: [u8]) -> Bool {
   file.starts_with("measurement,background,sample,holder,kelvin,setting,measurement_seconds,")
 }
 
-spec fn is_background_at(runs: [Run], index: Int, conditions: Conditions) -> Bool {
-  runs.get(index) is some(:background(background)) and background.conditions == conditions
+// A count as the table names it, whether it's in the log or in the new script.
+data Recording { label: Text, seconds: Int }
+
+fn Recording.logged(count: Count) -> Recording {
+  Recording { label: count.label.text, seconds: count.seconds }
 }
 
-// Returns the index of each run's background. That's the run itself if it's a background.
-fn partners(runs: [Run]) -> List<Size> {
-  claim result.size == runs.size
-  claim every index, partner in result { is_background_at(runs, partner, runs[index].conditions()) }
+fn Recording.planned(index: Size, runs: [Run], experiment: Experiment) -> Recording {
+  Recording { label: label(index, runs[index], experiment), seconds: runs[index].seconds() }
+}
 
-  var backgrounds = Map<Conditions, Size>()
+// Returns a row for each finished measurement, in the log's order, and then for each planned one,
+// in the script's.
+pub fn pairs(runs: [Run], experiment: Experiment) -> Text {
+  var rows =
+    experiment.history.finished.map(done => (done.measurement, Recording.logged(done.count)))
   for index, run in runs {
-    invariant every conditions, at in backgrounds { is_background_at(runs, at, conditions) }
-
-    if run is :background(background) { backgrounds[background.conditions] = index }
+    :measurement(measurement) = run else continue
+    rows.push((measurement, Recording.planned(index, runs, experiment)))
   }
 
-  runs.map(run => {
-    backgrounds.get(run.conditions()) else panic("a plan has every measurement's background")
-  })
-}
-
-// Returns a row for each measurement, in the script's order.
-pub fn pairs(runs: [Run], experiment: Experiment) -> Text {
+  backgrounds = partners(runs, experiment)
   var table = csv.Writer.for_programs(',', :lf)
   table.write_header<PairRow>()
-  for index, partner in partners(runs) {
-    run = runs[index]
-    :measurement(measurement) = run else continue
-    conditions = measurement.conditions
+  for (Measurement { sample, conditions, .. }, measured) in rows {
+    partner = backgrounds.get(conditions) else panic("a plan has every measurement's background")
+    background = match partner {
+      :planned(index) => Recording.planned(index, runs, experiment)
+      :reused(count) => Recording.logged(count)
+    }
+
     table.write_record(PairRow {
-      measurement: label(index, run, experiment),
-      background: label(partner, runs[partner], experiment),
-      sample: measurement.sample.name,
+      measurement: measured.label,
+      background: background.label,
+      sample: sample.name,
       holder: experiment.holders[conditions.holder].name,
       kelvin: number_text(conditions.kelvin),
       setting: experiment.instrument.settings[conditions.setting].name,
-      measurement_seconds: measurement.seconds,
-      background_seconds: runs[partner].seconds(),
+      measurement_seconds: measured.seconds,
+      background_seconds: background.seconds,
     }) catch _ {
       panic("text and whole numbers fit in any cell")
     }
