@@ -87,7 +87,8 @@ pub fn carry_on(experiment: Experiment, log: [Entry]) -> Experiment {
     }
   }
 
-  matches = match_counts(logbook.counts(log), experiment)
+  counts = logbook.counts(log)
+  matches = match_counts(counts, experiment)
   var left = List<Measurement>(), ruled_out = List<Measurement>()
   for wanted in matches.unfinished {
     if changed.get(wanted.sample) is some(hottest) and wanted.conditions.kelvin < hottest {
@@ -101,6 +102,7 @@ pub fn carry_on(experiment: Experiment, log: [Entry]) -> Experiment {
     ..experiment,
     measurements: left,
     history: History {
+      count_lines: counts.size,
       last_number: logbook.highest_number(log),
       finished: matches.finished,
       longest: longest_seconds(matches.finished.map(done => :measurement(done.measurement)), Map()),

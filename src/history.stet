@@ -7,6 +7,7 @@ pub data Finished { measurement: Measurement, count: Count }
 
 // `finished`, and each list of `backgrounds`, is in the log's order.
 pub data History {
+  count_lines: Size? = none,  // This is none if there's no log.
   last_number: Int = 0,
   finished: List<Finished> = [],
   longest: Map<Conditions, Seconds> = Map(),  // The most that any finished work asked for.

@@ -2,8 +2,11 @@
 import time
 import unicode
 import ./experiment { Experiment, Measurement, Sample }
+import ./history { History }
 import ./instrument { Change, Instrument }
+import ./pairing { partners }
 import ./plan { Plan }
+import ./runs { with_backgrounds }
 import ./timeline { Stage }
 import ./units { hms, number_text }
 
@@ -16,7 +19,9 @@ pub fn timetable(plan: Plan, stages: [Stage], experiment: Experiment) -> Text {
   for index, stage in stages { rows.push(run_row(index, stage, experiment)) }
   runs = unicode.format_table(rows, [:right, :right, :right, :right, :left, :right])
 
-  dropped = plan.too_long.map(wanted => dropped_row(wanted, "too long even alone", experiment))
+  ruled_out = experiment.history.ruled_out
+  dropped = ruled_out.map(wanted => dropped_row(wanted, "already heated", experiment))
+    + plan.too_long.map(wanted => dropped_row(wanted, "too long even alone", experiment))
     + plan.trimmed.map(wanted => dropped_row(wanted, "out of time", experiment))
   if dropped.is_empty() { return runs }
   heading: List<List<Text>> = [["Dropped", "Kelvin", "Setting", "Count", "Priority", "Why"]]
@@ -82,11 +87,13 @@ pub fn summary(plan: Plan, stages: [Stage], experiment: Experiment) -> Text {
   backgrounds = plan.runs.size - measured
   counting = plan.runs.sum(run => run.seconds())
   total = stages.last()?.end() else 0
+  unfinished = experiment.measurements.size + experiment.history.ruled_out.size
   var text = "Planned {measured.with_commas()} of "
-  text += experiment.measurements.size.with_noun("measurement", "measurements")
+  text += unfinished.with_noun("measurement", "measurements")
   text += ", with {backgrounds.with_noun("background", "backgrounds")}.\n"
   text += "It takes {hms(total)} of the {hms(experiment.granted_seconds)} granted: "
   text += "{hms(counting)} counting, and {hms(total - counting)} moving and settling.\n"
+  if history_lines(plan, experiment) is some(lines) { text += lines }
   if not plan.too_long.is_empty() {
     text += "Dropped {plan.too_long.size.with_commas()} that wouldn't fit even alone.\n"
   }
@@ -97,22 +104,47 @@ pub fn summary(plan: Plan, stages: [Stage], experiment: Experiment) -> Text {
   }
 
   for sample in experiment.samples {
-    if heating_warning(plan, sample) is some(warning) { text += warning }
+    if heating_warning(plan, sample, experiment.history) is some(warning) { text += warning }
+  }
+
+  text
+}
+
+fn history_lines(plan: Plan, experiment: Experiment) -> Text? {
+  history = experiment.history
+  count_lines = try history.count_lines
+  finished = history.finished.size
+  ruled_out = history.ruled_out.size
+  asked = finished + ruled_out + experiment.measurements.size
+  reused = partners(plan.runs, experiment).count((_, partner) => partner is :reused(_))
+  owed = with_backgrounds([], experiment.holders, history).size
+  var text = "Done already: {finished.with_commas()} of {asked.with_commas()}. "
+  text += "Backgrounds reused: {reused.with_commas()}. Backgrounds owed: {owed.with_commas()}. "
+  text += "Counts not used: {(count_lines - finished - reused).with_commas()}.\n"
+  if ruled_out > 0 {
+    text += "Dropped {ruled_out.with_commas()} that earlier heating ruled out.\n"
   }
 
   text
 }
 
 // The heating may be for another sample, and may rule out doing the dropped work on a later night.
-fn heating_warning(plan: Plan, sample: Sample) -> Text? {
+fn heating_warning(plan: Plan, sample: Sample, history: History) -> Text? {
   limit = try sample.irreversible_from
-  first = try plan.runs.find_where(run => run.kelvin() >= limit)
-  hottest = try plan.runs.map(run => run.kelvin()).max()
-  lost = (plan.too_long + plan.trimmed).count(dropped => {
+  var temperatures = plan.runs.map(run => run.kelvin())
+  warning = if history.changed.get(sample) is some(earlier) {
+    temperatures.push(earlier)
+    "{sample.name} is already changed for good.\n"
+  } else {
+    first = try temperatures.find_where(kelvin => kelvin >= limit)
+    "Run {history.run_number(first)} heats the rack enough to change {sample.name} for good.\n"
+  }
+
+  hottest = try temperatures.max()
+  lost = (history.ruled_out + plan.too_long + plan.trimmed).count(dropped => {
     dropped.sample == sample and dropped.conditions.kelvin < hottest
   })
 
-  warning = "Run {first + 1} heats the rack enough to change {sample.name} for good.\n"
   if lost == 0 { return warning }
   count = lost.with_commas()
   warning + "  So {count} of its dropped measurements can't be made up later with this sample.\n"

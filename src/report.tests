@@ -1,11 +1,11 @@
 import ./experiment_file
-import ./fixtures { small_file }
+import ./fixtures { carried_on, small_file }
 import ./plan { make }
 import ./timeline
 
 // The summary and the timetable for an experiment's file.
-fn describe(file: Str) -> (Text, Text) {
-  experiment = experiment_file.parse(file)
+fn describe(file: Str, log: Str? = none) -> (Text, Text) {
+  experiment = if log is some(text) { carried_on(file, text) } else { experiment_file.parse(file) }
   plan = make(experiment)
   stages = timeline.stages(plan.runs, experiment.instrument)
   (summary(plan, stages, experiment), timetable(plan, stages, experiment))
@@ -64,4 +64,37 @@ test "the clock counts days, and without a start it counts from zero" {
   expect clock(1799, evening) == "23:59:59"
   expect clock(1800, evening) == "+1d 00:00:00"
   expect clock(90_000, none) == "25:00:00"
+}
+
+test "an empty log only adds its line to the summary" {
+  (text, table) = describe(small_file, "")
+  line = "Done already: 0 of 6. Backgrounds reused: 0. Backgrounds owed: 0. Counts not used: 0."
+  expect text.lines()[2] == line
+  expect (text.replace("{line}\n", ""), table) == describe(small_file)
+}
+
+test "work that earlier heating ruled out is listed first, and the plan may rule out more" {
+  // The gel has been to 325 K, and the salt takes it on to 330 K.
+  file = small_file.replace(`"2h"`, `"35m"`).replace(`"priority": 1`, `"priority": 4`)
+  (text, table) = describe(file.replace("330, 290.5", "325, 290.5"), "ramp 325 6")
+  expect text == """
+    Planned 1 of 6 measurements, with 1 background.
+    It takes 0:28:14 of the 0:35:00 granted: 0:20:00 counting, and 0:08:14 moving and settling.
+    Done already: 0 of 6. Backgrounds reused: 0. Backgrounds owed: 0. Counts not used: 0.
+    Dropped 2 that earlier heating ruled out.
+    Dropped 1 that wouldn't fit even alone.
+    Dropped 2 for lack of time, from priority 4 down.
+    gel is already changed for good.
+      So 4 of its dropped measurements can't be made up later with this sample.
+
+    """
+  expect table.ends_with("""
+    Dropped  Kelvin  Setting    Count  Priority  Why
+    gel       290.5  near     0:10:00         4  already heated
+    gel       290.5  far      0:10:00         4  already heated
+    salt        330  slow     1:00:00         3  too long even alone
+    gel         325  near     0:10:00         4  out of time
+    gel         325  far      0:10:00         4  out of time
+
+    """)
 }
