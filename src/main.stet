@@ -1,10 +1,12 @@
-// beamplan EXPERIMENT FOLDER [--replace]
+// beamplan EXPERIMENT FOLDER [--replace] [--done LOG]
 import cli
 import error
 import io
 import system
+import ./carry_on { carry_on }
 import ./experiment { Experiment }
 import ./experiment_file
+import ./logbook
 import ./output
 import ./plan
 import ./report
@@ -17,10 +19,13 @@ import ./units { hms }
 data Options {
   experiment: cli.File,
   folder: cli.File,
-  replace: Bool,  // replace the plan that's in FOLDER
+  replace: Bool,    // replace the plan that's in FOLDER
+  done: cli.File?,  // carry on from the script lines in LOG, which were carried out
 }
 
-Options is cli.Cli { experiment as "EXPERIMENT", folder as "FOLDER" }
+Options is cli.Cli {
+  experiment as "EXPERIMENT", folder as "FOLDER", done as "--done LOG"
+}
 
 table Problem  | exit_code: u8 {
   nothing_fits | 1
@@ -30,13 +35,40 @@ table Problem  | exit_code: u8 {
 
 data Failure { problem: Problem, message: Text }
 
-fn read_experiment(path: Path) -> Experiment {
-  text = io.read_text(path) catch e {
+fn read_text(path: Path) -> Text {
+  io.read_text(path) catch e {
     fail Failure { problem: :bad_input, message: "{e.unquoted()}" }
   }
+}
 
-  experiment_file.parse(text) catch e {
-    fail Failure { problem: :bad_input, message: "{path.display()}: {e.message}" }
+fn mistake_in(path: Path, message: Str) -> Failure {
+  Failure { problem: :bad_input, message: "{path.display()}: {message}" }
+}
+
+fn read_experiment(path: Path, done: Path?) -> Experiment {
+  text = read_text(path)
+  experiment = experiment_file.parse(text, has_log: done is not none) catch e {
+    fail mistake_in(path, e.message)
+  }
+
+  log_path = done else return experiment
+  log_text = read_text(log_path)
+  log = logbook.parse(log_text, experiment) catch e {
+    fail mistake_in(log_path, "line {e.line_number}: {e.message}")
+  }
+
+  carry_on(experiment, log) catch e { fail mistake_in(path, e.message) }
+}
+
+fn not_saved(why: Str) -> Failure {
+  Failure { problem: :not_saved, message: "can't save the plan: {why}" }
+}
+
+// An edited script.txt makes a good log, and would be replaced along with the rest of its plan.
+fn check_log_is_outside(log: Path, folder: Path) {
+  is_inside = io.is_within(log, folder) catch e { fail not_saved("{e.unquoted()}") }
+  if is_inside {
+    fail not_saved("{folder.display()}: it holds the log, {log.display()}. Keep that elsewhere")
   }
 }
 
@@ -48,14 +80,14 @@ fn save(folder: Path, documents: output.Documents, replace: Bool) {
       error.Error(reason) => reason.operator_message()
     }
 
-    fail Failure { problem: :not_saved, message: "can't save the plan: {why}" }
+    fail not_saved(why)
   }
 }
 
 fn run(options: Options) {
   // All three files are written from the one plan that's proved, for the experiment that was read.
   claim before save(_, documents, _) {
-    any read_experiment(_) returned experiment {
+    any read_experiment(_, _) returned experiment {
       any plan.make(planned) returned chosen {
         stages = timeline.stages(chosen.runs, experiment.instrument)
         identical(planned, experiment)
@@ -66,9 +98,11 @@ fn run(options: Options) {
     }
   }
 
-  claim never uses files except [read_experiment, save]
+  claim never uses files except [read_experiment, check_log_is_outside, save]
 
-  experiment = read_experiment(options.experiment.path())
+  log = options.done?.path()
+  experiment = read_experiment(options.experiment.path(), log)
+  if log is some(path) { check_log_is_outside(path, options.folder.path()) }
   granted = hms(experiment.granted_seconds)
   chosen = plan.make(experiment) catch _ {
     message = "the backgrounds that are owed to finished work don't fit in {granted}"
@@ -76,7 +110,12 @@ fn run(options: Options) {
   }
 
   if chosen.runs.is_empty() {
-    message = "no measurement fits in {granted}, with its background and the time to set up"
+    message = if experiment.measurements.is_empty() {
+      "nothing is left to do: every measurement is finished, or ruled out by heating"
+    } else {
+      "no measurement fits in {granted}, with its background and the time to set up"
+    }
+
     fail Failure { problem: :nothing_fits, message }
   }
 

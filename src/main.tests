@@ -262,3 +262,149 @@ test "a file at the ends of every range, and with no axes, is planned exactly" w
       """
   })
 }
+
+// An experiment with one sample, which is changed from 335 K.
+fn gel_file(granted: Str, requests: [Str], holder_count: Bool = true, start: Int = 300) -> Text {
+  """
+    \{"granted": "{granted}", "slot_change": "20s", "axes": \{"detector": "6m"},
+     "temperature": \{"start": {start}, "heating_per_minute": 2, "cooling_per_minute": 1,
+                     "settle": "5m"},
+     "settings": \{"near": \{"detector": 2}, "far": \{"detector": 8}},
+     "holders": \{"quartz": \{"slot": 1{if holder_count { `, "count": "10m"` } else { "" }}}},
+     "samples": \{"gel": \{"slot": 3, "holder": "quartz", "irreversible_from": 335,
+                         "measure": [{requests.join(", ")}]}}}
+    """
+}
+
+const near_is_counted = """
+  # Made by beamplan. The times assume that the rack starts at 295 K.
+
+  ramp 300 2
+  wait 300
+  move detector 2
+  slot 3
+  count 1200 001_gel_300K_near
+
+  """
+
+const near_is_paired = near_is_counted + "slot 1\ncount 600 002_empty-quartz_300K_near\n"
+
+fn carry_on_from(file: Str, log: Str) -> CommandResult {
+  write_file("e.json", file)
+  write_file("done.txt", log)
+  result = run_command("e.json plan --replace --done done.txt")
+  expect saved("done.txt") == log
+  result
+}
+
+fn printed(summary: Str) -> CommandResult { CommandResult { exit_code: 0, stdout: "{summary}\n" } }
+
+test "after a beam trip, only the lost count is made again" with scenarios {
+  request = `{"kelvin": [300], "settings": ["near", "far"], "count": "20m", "priority": 1}`
+  log = near_is_paired + """
+    move detector 8
+    count 600 003_empty-quartz_300K_far
+    slot 3
+    lost 1200 004_gel_300K_far  # the beam tripped
+    """
+  with_tool(() => {
+    expect carry_on_from(gel_file("1h", [request]), log) == printed("""
+      Planned 1 of 1 measurement, with 0 backgrounds.
+      It takes 0:31:20 of the 1:00:00 granted: 0:20:00 counting, and 0:11:20 moving and settling.
+      Done already: 1 of 2. Backgrounds reused: 2. Backgrounds owed: 0. Counts not used: 0.
+      """)
+    expect saved("plan/script.txt").ends_with("count 1200 005_gel_300K_far\n")
+  })
+}
+
+test "a plan of only an owed background is saved, if that fits" with scenarios {
+  requests = [
+    `{"kelvin": [300], "settings": ["far"], "count": "10m", "priority": 1}`,
+    `{"kelvin": [300], "settings": ["near"], "count": "20m", "priority": 3}`,
+  ]
+  with_tool(() => {
+    expect carry_on_from(gel_file("1879s", requests, holder_count: false), near_is_counted)
+      == refusal(1, "the backgrounds that are owed to finished work don't fit in 0:31:19")
+    expect read_file("plan/script.txt") is none
+    result = carry_on_from(gel_file("35m", requests, holder_count: false), near_is_counted)
+    expect result == printed("""
+      Planned 0 of 1 measurement, with 1 background.
+      It takes 0:31:20 of the 0:35:00 granted: 0:20:00 counting, and 0:11:20 moving and settling.
+      Done already: 1 of 2. Backgrounds reused: 0. Backgrounds owed: 1. Counts not used: 0.
+      Dropped 1 for lack of time, from priority 1 down.
+      """)
+  })
+}
+
+test "a sample that has been hot loses its cool work, unless a fresh portion went in"
+    with scenarios {
+  request = `{"kelvin": [300, 350], "settings": ["near"], "count": "20m", "priority": 1}`
+  log = near_is_paired.replace("count 1200", "lost 1200") + """
+    ramp 350 2
+    wait 300
+    count 600 003_empty-quartz_350K_near
+    slot 3
+    lost 1200 004_gel_350K_near
+    """
+  with_tool(() => {
+    expect carry_on_from(gel_file("3h", [request], start: 350), log) == printed("""
+      Planned 1 of 2 measurements, with 0 backgrounds.
+      It takes 0:31:20 of the 3:00:00 granted: 0:20:00 counting, and 0:11:20 moving and settling.
+      Done already: 0 of 2. Backgrounds reused: 1. Backgrounds owed: 0. Counts not used: 1.
+      Dropped 1 that earlier heating ruled out.
+      gel is already changed for good.
+        So 1 of its dropped measurements can't be made up later with this sample.
+      """)
+    refreshed = log + "\nfresh gel\n"
+    expect carry_on_from(gel_file("3h", [request], start: 295), refreshed) == printed("""
+      Planned 2 of 2 measurements, with 0 backgrounds.
+      It takes 1:23:50 of the 3:00:00 granted: 0:40:00 counting, and 0:43:50 moving and settling.
+      Done already: 0 of 2. Backgrounds reused: 2. Backgrounds owed: 0. Counts not used: 0.
+      Run 6 heats the rack enough to change gel for good.
+      """)
+    expect carry_on_from(gel_file("3h", [request], start: 350), refreshed)
+      == refusal(2, "e.json: sample gel: irreversible_from must be above the start temperature")
+  })
+}
+
+test "a short background, and a count in the wrong place, aren't used" with scenarios {
+  requests = [
+    `{"kelvin": [300], "settings": ["near"], "count": "10m", "priority": 1}`,
+    `{"kelvin": [300], "settings": ["near", "far"], "count": "20m", "priority": 2}`,
+  ]
+  log = near_is_paired.replace("1200", "900")
+    + "move detector 7\nslot 3\ncount 1200 003_gel_300K_far\n"
+  with_tool(() => {
+    expect carry_on_from(gel_file("3h", requests, holder_count: false), log) == printed("""
+      Planned 2 of 2 measurements, with 2 backgrounds.
+      It takes 1:38:00 of the 3:00:00 granted: 1:20:00 counting, and 0:18:00 moving and settling.
+      Done already: 1 of 3. Backgrounds reused: 0. Backgrounds owed: 0. Counts not used: 2.
+      """)
+  })
+}
+
+test "a bad log, or one that leaves nothing to do, saves nothing" with scenarios {
+  file = gel_file("1h", [`{"kelvin": [300], "settings": ["near"], "count": "20m", "priority": 1}`])
+  with_tool(() => {
+    expect carry_on_from(file, near_is_paired)
+      == refusal(1, "nothing is left to do: every measurement is finished, or ruled out by heating")
+    expect carry_on_from(file, near_is_counted.replace("001_", "")) == refusal(
+      2,
+      "done.txt: line 7: `gel_300K_near` isn't a label that begins with a run's number",
+    )
+    expect run_command("e.json plan --done gone.txt")
+      == refusal(2, "gone.txt: no such file or folder")
+    expect read_file("plan/script.txt") is none
+  })
+}
+
+test "a folder that holds the log is refused" with scenarios {
+  with_tool(() => {
+    expect run_command("short.json plan").exit_code == 0
+    before = saved("plan/script.txt")
+    log = each("plan/script.txt", "./plan/../plan/script.txt")
+    expect run_command("night.json plan --replace --done {log}")
+      == refusal(3, "can't save the plan: plan: it holds the log, {log}. Keep that elsewhere")
+    expect saved("plan/script.txt") == before
+  })
+}
