@@ -66,7 +66,11 @@ fn not_saved(why: Str) -> Failure {
 
 // An edited script.txt makes a good log, and would be replaced along with the rest of its plan.
 fn check_log_is_outside(log: Path, folder: Path) {
-  is_inside = io.is_within(log, folder) catch e { fail not_saved("{e.unquoted()}") }
+  // A pipe may have no path to compare, and `save` refuses a folder with one in it.
+  is_inside = (io.stat(log)?.kind == :file and io.is_within(log, folder)) catch e {
+    fail not_saved("{e.unquoted()}")
+  }
+
   if is_inside {
     fail not_saved("{folder.display()}: it holds the log, {log.display()}. Keep that elsewhere")
   }

@@ -22,3 +22,25 @@ grep -q -- --replace error
 cp -r plan first
 "$PROGRAM" night.json plan --replace > summary
 diff -r first plan
+
+# README.md's beam trip, in which the third count is lost.
+sed '/ 003_/{s/^count/lost/;q;}' plan/script.txt > done.txt
+sed 's/"9h"/"8h"/; s/"20:00"/"21:15"/; s/"start": 295/"start": 283/' night.json > later.json
+"$PROGRAM" later.json second --done done.txt > summary
+diff - summary <<END
+Planned 13 of 14 measurements, with 9 backgrounds.
+It takes 7:54:10 of the 8:00:00 granted: 6:30:00 counting, and 1:24:10 moving and settling.
+Done already: 2 of 16. Backgrounds reused: 0. Backgrounds owed: 1. Counts not used: 0.
+Dropped 1 for lack of time, from priority 3 down.
+Run 18 heats the rack enough to change lysozyme for good.
+END
+grep -q '^001_lysozyme_283K_high-q,009_empty-quartz_283K_high-q,' second/pairs.csv
+
+# The log may come from a pipe, but not from the plan's folder, even by way of a link.
+cat done.txt | "$PROGRAM" later.json piped --done /dev/fd/3 3<&0 < /dev/null > summary
+diff -r second piped
+ln -s plan/script.txt link
+code=0
+"$PROGRAM" later.json plan --replace --done link 2> error || code=$?
+test "$code" = 3
+diff -r first plan
