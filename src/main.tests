@@ -7,6 +7,7 @@ import sim
 import ./fixtures { small_file }
 import ./night { Night, Request }
 import ./paperwork
+import ./past { Event, Past }
 import ./rehearsal
 
 fn with_tool(scene: fn()) {
@@ -168,30 +169,56 @@ test "two commands at once don't mix their files" with scenarios {
   })
 }
 
-fn plan_and_rehearse(night: Night) {
-  write_file("generated.json", night.file())
-  result = run_command("generated.json plan --replace")
-  if not night.wanted().any(wanted => rehearsal.fits_alone(night, wanted)) {
+fn plan_and_rehearse(night: Night, past: Past) {
+  result = if past.log is some(log) {
+    carry_on_from(night.file(), log)
+  } else {
+    write_file("generated.json", night.file())
+    run_command("generated.json plan --replace")
+  }
+
+  is_any_owed = not past.owed(night).is_empty()
+  if not is_any_owed and not past.left().any(wanted => rehearsal.fits_alone(night, past, wanted)) {
     expect result.exit_code == 1
+    expect result.stderr.contains("nothing is left") == past.left().is_empty()
+    return
+  }
+
+  // Whether owed backgrounds fit depends on their order, so the model only has a bound.
+  if result.stderr.contains("owed") {
+    expect result.exit_code == 1 and rehearsal.slowest_owed_seconds(night, past) > night.granted()
     return
   }
 
   expect result.exit_code == 0
   script = saved("plan/script.txt")
   counts = rehearsal.rehearse(night, script)
-  rehearsal.check_rules(night, counts)
-  paperwork.check_script(night, counts, script)
-  paperwork.check_pairs(counts, saved("plan/pairs.csv"))
-  paperwork.check_timetable(night, counts, result.stdout, saved("plan/timetable.txt"))
+  rehearsal.check_rules(night, past, counts)
+  paperwork.check_script(night, past, counts, script)
+  paperwork.check_pairs(night, past, counts, saved("plan/pairs.csv"))
+  paperwork.check_timetable(night, past, counts, result.stdout, saved("plan/timetable.txt"))
 
   // Whatever it wrote, it knows as a plan.
   expect run_command("short.json plan") == refusal(3, holds_a_plan)
 }
 
-test "the saved script keeps every rule when it's rehearsed" (generated: Night) with scenarios {
-  // A one-minute measurement at 280 K nearly always fits, so that there's a script to rehearse.
+// A one-minute measurement at 280 K nearly always fits, so that there's a script to rehearse.
+fn with_brief_request(night: Night) -> Night {
   brief = Request { sample: 3, temperatures: [0], settings: [0], minutes: 0, priority: 2 }
-  with_tool(() => plan_and_rehearse(Night { ..generated, requests: generated.requests + [brief] }))
+  Night { ..night, requests: night.requests + [brief] }
+}
+
+test "the saved script keeps every rule when it's rehearsed" (generated: Night) with scenarios {
+  night = with_brief_request(generated)
+  with_tool(() => plan_and_rehearse(night, Past.without_log(night)))
+}
+
+test "a plan that carries on from a log keeps every rule too" (
+  generated: Night,
+  events: List<Event>,
+) with scenarios {
+  night = with_brief_request(generated)
+  with_tool(() => plan_and_rehearse(night, Past.after(events, night)))
 }
 
 // It has 45 minutes, from 270 K, and heats at 7 K a minute.
@@ -219,7 +246,8 @@ test "a thousand dropped measurements are all accounted for" with scenarios {
   }
 
   with_tool(() => {
-    plan_and_rehearse(short_night(List.filled(112, cool) + [hot]))
+    night = short_night(List.filled(112, cool) + [hot])
+    plan_and_rehearse(night, Past.without_log(night))
     expect saved("plan/timetable.txt").contains("So 1,008 of its dropped measurements")
   })
 }

@@ -22,7 +22,7 @@ pub data Night {
 pub const sample_count = 4
 const limits: List<Text?> = ["310", "325.25", none, none]
 
-const temperatures: List<Text> = [
+pub const temperatures: List<Text> = [
   "280", "295", "300", "310", "320", "340", "309.999", "325.25", "295.05", "77.4",
 ]
 

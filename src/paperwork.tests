@@ -1,7 +1,8 @@
 // Checks every word and number of the saved files against what happened in the rehearsal. Like the
 // rehearsal, this calls none of the program's code.
 import ./night { Night, Wanted, limit_of, sample_count, thousandths }
-import ./rehearsal { Count, fits_alone }
+import ./past { Logged, Past }
+import ./rehearsal { Count, fits_alone, planned_work }
 
 fn hms(seconds: Int) -> Text {
   "{seconds / 3600}:{(seconds % 3600 / 60).zero_pad(2)}:{(seconds % 60).zero_pad(2)}"
@@ -13,26 +14,40 @@ fn occupant(slot: Int, joiner: Str) -> Text {
 }
 
 // Each label and each comment says what really happens.
-pub fn check_script(night: Night, counts: [Count], script: Str) {
+pub fn check_script(night: Night, past: Past, counts: [Count], script: Str) {
   var comments: List<Text> = [
     "# Made by beamplan. The times assume that the rack starts at {night.start_kelvin()} K.",
   ]
   for index, count in counts {
     subject = occupant(count.slot, "-")
-    expect count.label == "{(index + 1).zero_pad(3)}_{subject}_{count.kelvin}K_{count.setting}"
-    comments.push("# Run {index + 1}, from {hms(count.start)} to {hms(count.end)}")
+    number = past.last_number + index + 1
+    expect count.label == "{number.zero_pad(3)}_{subject}_{count.kelvin}K_{count.setting}"
+    comments.push("# Run {number}, from {hms(count.start)} to {hms(count.end)}")
   }
 
   expect script.lines().filter(line => line.starts_with("#")).join("\n") == comments.join("\n")
 }
 
-pub fn check_pairs(counts: [Count], pairs: Str) {
+fn as_logged(count: Count) -> Logged {
+  Logged { work: count.work(), label: count.label, seconds: count.seconds }
+}
+
+// Each measurement, finished or planned, with its background.
+fn pair_rows(night: Night, past: Past, counts: [Count]) -> List<(Logged, Logged)> {
+  planned = counts.filter(count => not count.is_background()).map(count => as_logged(count))
+  (past.finished + planned).map(measured => {
+    reused = past.reusable(measured.work, planned_work(counts), night)
+    made = counts.first_where(empty => empty.is_background_of(measured.work))
+    (measured, reused else as_logged(made else panic("it has one")))
+  })
+}
+
+pub fn check_pairs(night: Night, past: Past, counts: [Count], pairs: Str) {
   var expected = "measurement,background,sample,holder,kelvin,setting,"
     + "measurement_seconds,background_seconds\n"
-  for count in counts.filter(count => not count.is_background()) {
-    empty = counts.first_where(other => other.is_background_of(count)) else panic("it has one")
-    expected += "{count.label},{empty.label},s{count.slot},h{count.slot % 2},"
-    expected += "{count.kelvin},{count.setting},{count.seconds},{empty.seconds}\n"
+  for (Logged { work, label, seconds }, empty) in pair_rows(night, past, counts) {
+    expected += "{label},{empty.label},s{work.slot},h{work.slot % 2},"
+    expected += "{work.kelvin},{work.setting},{seconds},{empty.seconds}\n"
   }
 
   expect pairs == expected
@@ -42,35 +57,51 @@ pub fn check_pairs(counts: [Count], pairs: Str) {
 data Dropped { too_long: List<Wanted>, trimmed: List<Wanted> }
 
 // The rest has to be just what was measured.
-fn dropped_work(night: Night, counts: [Count]) -> Dropped {
-  limits = night.wanted().filter_map(wanted => limit_of(wanted.slot))
-  ranked = night.wanted().sorted_by(wanted => {
+fn dropped_work(night: Night, past: Past, counts: [Count]) -> Dropped {
+  limits = past.left().filter_map(wanted => limit_of(wanted.slot))
+  ranked = past.left().sorted_by(wanted => {
     kelvin = thousandths(wanted.kelvin)
     is_irreversible = limits.any(limit => kelvin >= limit)
     (wanted.priority, if is_irreversible { kelvin } else { 0 })
   })
 
-  possible = ranked.filter(wanted => fits_alone(night, wanted))
+  possible = ranked.filter(wanted => fits_alone(night, past, wanted))
   measured = counts.filter(count => not count.is_background())
   expect measured.map(count => (count.slot, count.kelvin, count.setting, count.seconds)).sorted()
     == possible.first_items(measured.size)
       .map(work => (work.slot, work.kelvin, work.setting, work.seconds))
       .sorted()
   Dropped {
-    too_long: ranked.filter(wanted => not fits_alone(night, wanted)),
+    too_long: ranked.filter(wanted => not fits_alone(night, past, wanted)),
     trimmed: copy possible[measured.size..],
   }
 }
 
-fn summary(night: Night, counts: [Count], dropped: Dropped) -> Text {
+fn history_lines(night: Night, past: Past, counts: [Count]) -> Text {
+  if past.log is none { return "" }
+  rows = pair_rows(night, past, counts)
+  reused = past.counted_labels.count(label => rows.any(row => row.1.label == label))
+  unused = past.counted_labels.count(label => {
+    rows.all(row => row.0.label != label and row.1.label != label)
+  })
+
+  done = "Done already: {past.finished.size.with_commas()} of {night.wanted().size.with_commas()}. "
+    + "Backgrounds reused: {reused}. Backgrounds owed: {past.owed(night).size}. "
+    + "Counts not used: {unused.with_commas()}.\n"
+  if past.ruled_out().is_empty() { return done }
+  done + "Dropped {past.ruled_out().size.with_commas()} that earlier heating ruled out.\n"
+}
+
+fn summary(night: Night, past: Past, counts: [Count], dropped: Dropped) -> Text {
   backgrounds = counts.count(count => count.is_background())
   counting = counts.sum(count => count.seconds)
   total = counts[counts.size - 1].end
-  asked = night.wanted().size.with_noun("measurement", "measurements")
+  asked = past.unfinished.size.with_noun("measurement", "measurements")
   var text = "Planned {(counts.size - backgrounds).with_commas()} of {asked}, "
   text += "with {backgrounds.with_noun("background", "backgrounds")}.\n"
   text += "It takes {hms(total)} of the {hms(night.granted())} granted: "
   text += "{hms(counting)} counting, and {hms(total - counting)} moving and settling.\n"
+  text += history_lines(night, past, counts)
   if not dropped.too_long.is_empty() {
     text += "Dropped {dropped.too_long.size.with_commas()} that wouldn't fit even alone.\n"
   }
@@ -80,17 +111,23 @@ fn summary(night: Night, counts: [Count], dropped: Dropped) -> Text {
     text += "Dropped {trimmed} for lack of time, from priority {priority} down.\n"
   }
 
-  text + List.filled_by(sample_count, slot => heating_warning(slot, counts, dropped)).join("")
+  text + List.filled_by(sample_count, slot => heating_warning(slot, past, counts, dropped)).join("")
 }
 
-fn heating_warning(slot: Int, counts: [Count], dropped: Dropped) -> Text {
+fn heating_warning(slot: Int, past: Past, counts: [Count], dropped: Dropped) -> Text {
   limit = limit_of(slot) else return ""
-  index = counts.find_where(count => count.hottest >= limit) else return ""
-  lost = (dropped.too_long + dropped.trimmed).count(work => {
-    work.slot == slot and thousandths(work.kelvin) < counts[counts.size - 1].hottest
+  warning = if past.is_changed(slot) {
+    "s{slot} is already changed for good.\n"
+  } else {
+    index = counts.find_where(count => count.hottest >= limit) else return ""
+    "Run {past.last_number + index + 1} heats the rack enough to change s{slot} for good.\n"
+  }
+
+  hottest = max(counts[counts.size - 1].hottest, past.hottest[slot])
+  lost = (past.ruled_out() + dropped.too_long + dropped.trimmed).count(work => {
+    work.slot == slot and thousandths(work.kelvin) < hottest
   })
 
-  warning = "Run {index + 1} heats the rack enough to change s{slot} for good.\n"
   if lost == 0 { return warning }
   count = lost.with_commas()
   warning + "  So {count} of its dropped measurements can't be made up later with this sample.\n"
@@ -102,9 +139,9 @@ fn clock(night: Night, seconds: Int) -> Text {
   if start + seconds < 86_400 { time } else { "+{(start + seconds) / 86_400}d {time}" }
 }
 
-fn run_row(night: Night, index: Int, count: Count) -> Text {
+fn run_row(night: Night, number: Int, count: Count) -> Text {
   times = [count.start, count.end - count.seconds, count.end].map(time => clock(night, time))
-  row = "{index + 1}|{times.join("|")}|{occupant(count.slot, " ")}|{count.kelvin}|{count.setting}"
+  row = "{number}|{times.join("|")}|{occupant(count.slot, " ")}|{count.kelvin}|{count.setting}"
   if count.changes.is_empty() { return row }
   "{row}|{count.changes.map(((what, seconds)) => "{what} {seconds}s").join(", ")}"
 }
@@ -118,13 +155,17 @@ fn without_padding(line: Str) -> Text {
   line.split_text("  ").map(cell => copy cell.trim()).filter(cell => not cell.is_empty()).join("|")
 }
 
-pub fn check_timetable(night: Night, counts: [Count], printed: Str, timetable: Str) {
-  dropped = dropped_work(night, counts)
-  expect printed == summary(night, counts, dropped)
+pub fn check_timetable(night: Night, past: Past, counts: [Count], printed: Str, timetable: Str) {
+  dropped = dropped_work(night, past, counts)
+  expect printed == summary(night, past, counts, dropped)
 
   var rows: List<Text> = ["Run|Starts|Counts from|Ends|In the beam|Kelvin|Setting|Changes"]
-  for index, count in counts { rows.push(run_row(night, index, count)) }
-  dropped_rows = dropped.too_long.map(work => dropped_row(work, "too long even alone"))
+  for index, count in counts {
+    rows.push(run_row(night, past.last_number + index + 1, count))
+  }
+
+  dropped_rows = past.ruled_out().map(work => dropped_row(work, "already heated"))
+    + dropped.too_long.map(work => dropped_row(work, "too long even alone"))
     + dropped.trimmed.map(work => dropped_row(work, "out of time"))
   if not dropped_rows.is_empty() {
     rows.append(["", "Dropped|Kelvin|Setting|Count|Priority|Why"])

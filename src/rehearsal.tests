@@ -3,6 +3,7 @@
 import ./night {
   Night, Wanted, chopper_seconds, limit_of, sample_count, settings, settle_seconds, thousandths,
 }
+import ./past { Past }
 
 // How things really stood during a count. `hottest` is the most that the rack had reached, in
 // thousandths of a kelvin. `start` is when the changes before it began.
@@ -19,6 +20,15 @@ pub data Count {
 }
 
 pub fn Count.is_background(self) -> Bool { @slot >= sample_count }
+
+// A count doesn't show its priority.
+pub fn Count.work(self) -> Wanted {
+  Wanted { slot: @slot, kelvin: @kelvin, setting: @setting, seconds: @seconds, priority: 0 }
+}
+
+pub fn planned_work(counts: [Count]) -> List<Wanted> {
+  counts.filter(count => not count.is_background()).map(count => count.work())
+}
 
 fn number(word: Str) -> Int {
   word.to_int() else panic("the script has a whole number here")
@@ -90,41 +100,58 @@ pub fn rehearse(night: Night, script: Str) -> List<Count> {
   counts
 }
 
-pub fn fits_alone(night: Night, wanted: Wanted) -> Bool {
+pub fn fits_alone(night: Night, past: Past, wanted: Wanted) -> Bool {
   setting_up = ramp_seconds(night, night.start_kelvin(), wanted.kelvin)
     + settle_seconds
     + night.detector_seconds()
     + chopper_seconds
-  background = night.holder_seconds(wanted.slot % 2) else wanted.seconds
-  setting_up + 2 * night.slot_seconds() + wanted.seconds + background <= night.granted()
+  background = if past.reusable(wanted, [wanted], night) is none {
+    night.slot_seconds() + past.background_seconds(wanted, [wanted], night)
+  } else {
+    0
+  }
+
+  setting_up + night.slot_seconds() + wanted.seconds + background <= night.granted()
 }
 
-pub fn check_rules(night: Night, counts: [Count]) {
+// The most that the owed backgrounds could take from the coolest to the hottest, if everything had
+// to move before each.
+pub fn slowest_owed_seconds(night: Night, past: Past) -> Int {
+  var seconds = 0, kelvin = night.start_kelvin()
+  for work in past.owed(night).sorted_by(work => thousandths(work.kelvin)) {
+    seconds += ramp_seconds(night, kelvin, work.kelvin) + settle_seconds
+    seconds += night.detector_seconds() + chopper_seconds + night.slot_seconds()
+    seconds += past.background_seconds(work, [], night)
+    kelvin = work.kelvin
+  }
+
+  seconds
+}
+
+pub fn check_rules(night: Night, past: Past, counts: [Count]) {
   expect counts.all(count => count.end <= night.granted())
   for count in counts {
     if limit_of(count.slot) is some(limit) {
-      expect count.hottest < limit or count.hottest == thousandths(count.kelvin)
+      hottest = max(count.hottest, past.hottest[count.slot])
+      expect hottest < limit or hottest == thousandths(count.kelvin)
     }
   }
 
-  check_backgrounds(night, counts)
+  check_backgrounds(night, past, counts)
 }
 
-pub fn Count.is_background_of(self, measured: Count) -> Bool {
-  not measured.is_background()
-    and @slot == sample_count + measured.slot % 2
-    and @kelvin == measured.kelvin
-    and @setting == measured.setting
+pub fn Count.is_background_of(self, work: Wanted) -> Bool {
+  @slot == sample_count + work.slot % 2 and @kelvin == work.kelvin and @setting == work.setting
 }
 
-fn check_backgrounds(night: Night, counts: [Count]) {
-  for count in counts {
-    if count.is_background() {
-      sharing = counts.filter(measured => count.is_background_of(measured))
-      longest = sharing.map(measured => measured.seconds).max() else panic("it's needed")
-      expect count.seconds == (night.holder_seconds(count.slot - sample_count) else longest)
-    } else {
-      expect counts.count(empty => empty.is_background_of(count)) == 1
-    }
+fn check_backgrounds(night: Night, past: Past, counts: [Count]) {
+  planned = planned_work(counts)
+  for empty in counts.filter(count => count.is_background()) {
+    expect empty.seconds == past.background_seconds(empty.work(), planned, night)
+  }
+
+  for work in past.finished.map(done => done.work) + planned {
+    expect counts.count(empty => empty.is_background_of(work))
+      == Int(past.reusable(work, planned, night) is none)
   }
 }
