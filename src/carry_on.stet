@@ -21,6 +21,12 @@ spec fn is_too_cool(wanted: Measurement, log: [Entry], start: Kelvin) -> Bool {
   }
 }
 
+// A sample may start at its limit or above just when the log has already changed it.
+spec fn may_start_at(start: Kelvin, sample: Sample, log: [Entry]) -> Bool {
+  limit = sample.irreversible_from else return true
+  start < limit or any at in 0..log.size { heating_at(log, at, sample) is not none }
+}
+
 // Fails if the start temperature would change a sample that the log hasn't changed.
 pub fn carry_on(experiment: Experiment, log: [Entry]) -> Experiment {
   proved require every wanted in experiment.measurements { experiment.samples.has(wanted.sample) }
@@ -70,32 +76,25 @@ pub fn carry_on(experiment: Experiment, log: [Entry]) -> Experiment {
     }
   }
 
-  // A sample may start at its limit or above just when the log has already changed it.
-  claim succeeds == every sample in experiment.samples {
-    if sample.irreversible_from is some(limit) and experiment.instrument.start >= limit {
-      any at in 0..log.size { heating_at(log, at, sample) is not none }
-    }
-  }
+  claim succeeds
+    == every sample in experiment.samples { may_start_at(experiment.instrument.start, sample, log) }
 
   start = experiment.instrument.start
-  var changed = Map<Sample, Kelvin>()
-  for sample in experiment.samples {
-    if hottest_heating(log, sample) is some(hottest) {
-      changed[sample] = max(hottest, start)
-    } else {
-      check_start(sample, start)
-    }
-  }
-
+  changed = changed_samples(experiment.samples, log, start)
   counts = logbook.counts(log)
   matches = match_counts(counts, experiment)
   var left = List<Measurement>(), ruled_out = List<Measurement>()
-  for wanted in matches.unfinished {
-    if changed.get(wanted.sample) is some(hottest) and wanted.conditions.kelvin < hottest {
-      ruled_out.push(wanted)
-    } else {
-      left.push(wanted)
+  for at, wanted in matches.unfinished {
+    invariant every other: Measurement {
+      left.count_of(other) + ruled_out.count_of(other) == matches.unfinished[..at].count_of(other)
     }
+
+    invariant every other in left { not is_too_cool(other, log, start) }
+    invariant every other in ruled_out { is_too_cool(other, log, start) }
+
+    prove experiment.measurements.count_of(wanted) > 0
+    prove experiment.samples.has(wanted.sample)
+    if is_ruled_out(wanted, changed) { ruled_out.push(wanted) } else { left.push(wanted) }
   }
 
   Experiment {
@@ -111,6 +110,38 @@ pub fn carry_on(experiment: Experiment, log: [Entry]) -> Experiment {
       ruled_out,
     },
   }
+}
+
+fn is_ruled_out(wanted: Measurement, changed: Map<Sample, Kelvin>) -> Bool {
+  changed.get(wanted.sample) is some(hottest) and wanted.conditions.kelvin < hottest
+}
+
+// Returns the hottest that each changed sample has been.
+fn changed_samples(samples: [Sample], log: [Entry], start: Kelvin) -> Map<Sample, Kelvin> {
+  claim succeeds == every sample in samples { may_start_at(start, sample, log) }
+  claim every wanted: Measurement {
+    if succeeds and samples.has(wanted.sample) {
+      is_ruled_out(wanted, result) == is_too_cool(wanted, log, start)
+    }
+  }
+
+  var changed = Map<Sample, Kelvin>()
+  for at, sample in samples {
+    invariant every other, _ in changed { samples[..at].has(other) }
+    invariant every wanted: Measurement {
+      if samples[..at].has(wanted.sample) {
+        is_ruled_out(wanted, changed) == is_too_cool(wanted, log, start)
+      }
+    }
+
+    if hottest_heating(log, sample) is some(hottest) {
+      changed[sample] = max(hottest, start)
+    } else {
+      check_start(sample, start)
+    }
+  }
+
+  changed
 }
 
 // Returns the hottest ramp since the sample was last fresh, if that changed it for good.

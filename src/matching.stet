@@ -38,6 +38,11 @@ pub fn match_counts(counts: [Count], experiment: Experiment) -> Matches {
   var waiting = experiment.measurements.map(wanted => some(wanted))
   var finished = List<Finished>(), backgrounds = Map<Conditions, List<Count>>()
   for count in counts {
+    invariant every wanted: Measurement {
+      finished.count(done => done.measurement == wanted) + waiting.count_of(some(wanted))
+        == experiment.measurements.count_of(wanted)
+    }
+
     identity = Identity { name: count.label.name, kelvin: count.kelvin, setting: count.setting }
 
     // A sample that's called empty-can has labels like those of the holder called can.
@@ -58,7 +63,16 @@ pub fn match_counts(counts: [Count], experiment: Experiment) -> Matches {
     }
   }
 
-  Matches { finished, unfinished: waiting.filter_map(wanted => wanted), backgrounds }
+  var unfinished = List<Measurement>()
+  for at, place in waiting {
+    invariant every wanted: Measurement {
+      unfinished.count_of(wanted) == waiting[..at].count_of(some(wanted))
+    }
+
+    if place is some(wanted) { unfinished.push(wanted) }
+  }
+
+  Matches { finished, unfinished, backgrounds }
 }
 
 // Returns the indexes of the measurements with each identity, in the order that they're finished.

@@ -2,7 +2,10 @@
 import ./experiment { Conditions, Experiment }
 import ./logbook { Count }
 import ./plan { has_its_backgrounds }
-import ./runs { Run, background_for, least_background, longest_seconds }
+import ./runs {
+  Run, background_count, background_for, can_reuse, least_background, longest_seconds,
+  needs_background,
+}
 import ./units { Seconds }
 
 // A planned background has its index in the runs.
@@ -51,12 +54,44 @@ pub fn partners(runs: [Run], experiment: Experiment) -> Map<Conditions, Partner>
   var partners = Map<Conditions, Partner>()
   longest = longest_seconds(runs, experiment.history.longest)
   for conditions, seconds in longest {
+    invariant every other, most in longest {
+      if not _rest.has(other) and can_reuse(other, most, experiment.holders, experiment.history) {
+        partners.get(other) is some(partner) and serves(partner, other, most, runs, experiment)
+      }
+    }
+
     needed = background_for(conditions, seconds, experiment.holders)
     if needed.reusable(experiment.history) is some(count) { partners[conditions] = :reused(count) }
   }
 
   for index, run in runs {
+    invariant every other, most in longest {
+      if has_its_backgrounds(runs, experiment)
+          and (can_reuse(other, most, experiment.holders, experiment.history)
+            or background_count(runs[..index], other) > 0) {
+        partners.get(other) is some(partner) and serves(partner, other, most, runs, experiment)
+      }
+    }
+
     if run is :background(background) { partners[background.conditions] = :planned(index) }
+  }
+
+  prove every conditions, most in longest {
+    can_reuse(conditions, most, experiment.holders, experiment.history)
+      or needs_background(conditions, runs, experiment.holders, experiment.history)
+  }
+
+  prove every conditions, most in longest {
+    if has_its_backgrounds(runs, experiment) {
+      partners.get(conditions) is some(partner)
+        and serves(partner, conditions, most, runs, experiment)
+    }
+  }
+
+  prove every run in runs {
+    if run is :measurement(planned) {
+      longest.get(planned.conditions) is some(most) and planned.seconds <= most
+    }
   }
 
   partners

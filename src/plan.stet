@@ -1,15 +1,15 @@
 // Decides what's measured in the time that was granted.
 part proofs/plan
 
-import ./experiment { Experiment, Measurement }
+import ./experiment { Conditions, Experiment, Measurement }
 import ./heating { coolest_first, is_coolest_first, nothing_is_spoiled, spoils }
 import ./instrument { Setup }
 import ./order { arrange }
 import ./runs {
-  Run, background_count, background_for, can_reuse, backgrounds_suit, is_paired, measurement_count,
-  with_backgrounds,
+  Run, background_count, background_for, can_reuse, backgrounds_suit, is_owed, is_paired,
+  measurement_count, needs_background, with_backgrounds,
 }
-import ./timeline { time_after, time_of_two, total_seconds }
+import ./timeline { time_after, time_of_one, time_of_two, total_seconds }
 import ./units { Kelvin }
 
 // `too_long` wouldn't fit even alone, and `trimmed` gave way to other work. Both have the most
@@ -49,11 +49,11 @@ spec fn overruns(runs: [Run], experiment: Experiment) -> Bool {
 // beam and count that, unless the log has that background. Other owed backgrounds are left out.
 spec fn seconds_alone(measurement: Measurement, experiment: Experiment) -> Int {
   Measurement { sample, conditions, seconds, .. } = measurement
-  holder = experiment.holders.get(conditions.holder) else return 0
   setup = Setup { kelvin: conditions.kelvin, setting: conditions.setting, slot: sample.slot }
   measuring = experiment.instrument.needed_seconds(none, setup) + seconds
   longest = max(seconds, experiment.history.longest.get(conditions) else 0)
   if can_reuse(conditions, longest, experiment.holders, experiment.history) { return measuring }
+  holder = experiment.holders.get(conditions.holder) else return 0
   measuring
     + (if holder.slot == sample.slot { 0 } else { experiment.instrument.slot_seconds })
     + (holder.count_seconds else longest)
@@ -132,8 +132,9 @@ pub fn make(experiment: Experiment) -> Plan {
   (possible, too_long) = rank(experiment)
   (count, runs) = fit_most(possible, experiment)
 
-  // The first would fit alone, so the search keeps at least that one.
-  prove if count == 0 { possible.is_empty() } by {
+  // The first would fit alone, so the search keeps at least that one unless something is owed.
+  prove if runs.is_empty() { nothing_is_owed(experiment) }
+  prove if count == 0 and nothing_is_owed(experiment) { possible.is_empty() } by {
     if possible.first() is some(first) { alone_in_any_order(first, experiment) }
   }
 
@@ -248,12 +249,13 @@ fn fit(measurements: [Measurement], experiment: Experiment) -> List<Run>? {
   unordered = with_backgrounds(measurements, experiment.holders, experiment.history)
   spec plain_order = coolest_first(unordered)
   prove measures(plain_order, measurements)
-  prove has_its_backgrounds(plain_order, experiment)
+  proof order_keeps_backgrounds(unordered, plain_order, experiment)
   prove plain_order.sum(run => run.seconds()) == unordered.sum(run => run.seconds())
 
   // No order can help if the counting alone takes too long.
   if unordered.sum(run => run.seconds()) > experiment.granted_seconds { return none }
   runs = arrange(unordered, experiment.instrument)
+  proof order_keeps_backgrounds(unordered, runs, experiment)
   if total_seconds(runs, experiment.instrument) > experiment.granted_seconds { return none }
   runs
 }

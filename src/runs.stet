@@ -193,7 +193,30 @@ pub fn with_backgrounds(
 
   var runs = measurements.map(measurement => Run.measurement(measurement))
   longest = longest_seconds(runs, history.longest)
+  spec measured = runs
+  prove every conditions: Conditions {
+    needs_background(conditions, measured, holders, history)
+      == (longest.get(conditions) is some(most)
+        and not can_reuse(conditions, most, holders, history))
+  }
+
   for conditions, seconds in longest {
+    invariant every other: Conditions {
+      needs_background(other, runs, holders, history)
+        == needs_background(other, measured, holders, history)
+    }
+
+    invariant every other: Conditions {
+      background_count(runs, other)
+        == Int(needs_background(other, measured, holders, history) and not _rest.has(other))
+    }
+
+    invariant every other, most in longest {
+      is_longest(most, other, runs, history.longest.get(other))
+    }
+
+    invariant backgrounds_suit(runs, holders, history)
+
     background = background_for(conditions, seconds, holders)
     if background.reusable(history) is none { runs.push(:background(background)) }
   }

@@ -1,10 +1,39 @@
-// The lemmas behind the claims about a measurement that is too long to fit alone.
+// The lemmas behind the claims about backgrounds, and a measurement that is too long to fit alone.
 part of plan
+
+proof fn order_keeps_backgrounds(runs: [Run], reordered: [Run], experiment: Experiment) {
+  require is_permutation(reordered, runs), has_its_backgrounds(runs, experiment)
+  claim has_its_backgrounds(reordered, experiment)
+
+  Experiment { holders, history, .. } = experiment
+  prove every conditions: Conditions {
+    needs_background(conditions, reordered, holders, history)
+      == needs_background(conditions, runs, holders, history)
+  }
+
+  prove every conditions: Conditions {
+    background_count(reordered, conditions) == background_count(runs, conditions)
+  }
+}
+
+spec fn nothing_is_owed(experiment: Experiment) -> Bool {
+  every conditions: Conditions {
+    not is_owed(conditions, experiment.holders, experiment.history)
+  }
+}
+
+spec fn reuses_alone(measurement: Measurement, experiment: Experiment) -> Bool {
+  Measurement { conditions, seconds, .. } = measurement
+  longest = max(seconds, experiment.history.longest.get(conditions) else 0)
+  can_reuse(conditions, longest, experiment.holders, experiment.history)
+}
 
 // A measurement and its background take the same time, whichever goes first.
 proof fn alone_in_any_order(measurement: Measurement, experiment: Experiment) {
   claim every runs: List<Run> {
-    if measures(runs, [measurement]) and has_its_backgrounds(runs, experiment) {
+    if measures(runs, [measurement])
+        and has_its_backgrounds(runs, experiment)
+        and nothing_is_owed(experiment) {
       time_after(runs, experiment.instrument, runs.size) == seconds_alone(measurement, experiment)
     }
   } by {
@@ -14,6 +43,7 @@ proof fn alone_in_any_order(measurement: Measurement, experiment: Experiment) {
 
 proof fn time_alone(runs: [Run], measurement: Measurement, experiment: Experiment) {
   require measures(runs, [measurement]), has_its_backgrounds(runs, experiment)
+  require nothing_is_owed(experiment)
   claim time_after(runs, experiment.instrument, runs.size) == seconds_alone(measurement, experiment)
 
   conditions = measurement.conditions
@@ -24,6 +54,15 @@ proof fn time_alone(runs: [Run], measurement: Measurement, experiment: Experimen
 
   prove every run in runs { run.conditions() == conditions }
   prove measurement_count(runs, conditions) == 1
+  prove not is_owed(conditions, experiment.holders, experiment.history)
+  prove needs_background(conditions, runs, experiment.holders, experiment.history)
+    == not reuses_alone(measurement, experiment)
+  prove runs.size == measurement_count(runs, conditions) + background_count(runs, conditions)
+  if reuses_alone(measurement, experiment) {
+    prove runs.size == 1
+    return
+  }
+
   prove background_count(runs, conditions) == 1
   prove runs.size == 2
   prove (runs[0] is :measurement(_)) != (runs[1] is :measurement(_))
@@ -37,7 +76,13 @@ proof fn company_saves_no_time(runs: [Run], measurement: Measurement, experiment
 
   if not is_sound(runs, experiment) { return }
   at = runs.find_where(run => run is :measurement(found) and found == measurement) else return
+  if reuses_alone(measurement, experiment) {
+    time_of_one(runs, experiment.instrument, at)
+    return
+  }
+
   conditions = measurement.conditions
+  prove needs_background(conditions, runs, experiment.holders, experiment.history)
   prove background_count(runs, conditions) == 1
   partner =
     runs.find_where(run => run is :background(found) and found.conditions == conditions) else return

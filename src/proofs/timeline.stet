@@ -1,6 +1,15 @@
 // The least time that an order of runs can take.
 part of timeline
 
+// It's at least the time to set up for one of the runs, and count it.
+pub proof fn time_of_one(runs: [Run], instrument: Instrument, at: Int) {
+  require 0 <= at < runs.size
+  claim time_after(runs, instrument, runs.size)
+    >= instrument.needed_seconds(none, runs[at].setup()) + runs[at].seconds()
+
+  time_to_reach(runs, instrument, at)
+}
+
 // It's at least the time to set up for one of the runs, count it, change slot and count another.
 pub proof fn time_of_two(runs: [Run], instrument: Instrument, earlier: Int, later: Int) {
   require 0 <= earlier < later < runs.size
