@@ -31,6 +31,14 @@ spec fn may_start_at(start: Kelvin, sample: Sample, log: [Entry]) -> Bool {
 pub fn carry_on(experiment: Experiment, log: [Entry]) -> Experiment {
   proved require every wanted in experiment.measurements { experiment.samples.has(wanted.sample) }
 
+  claim if succeeds {
+    identical(result, Experiment {
+      ..experiment,
+      measurements: result.measurements,
+      history: result.history,
+    })
+  }
+
   // Whatever was asked for is finished, ruled out or left to be planned, and nothing else is.
   claim if succeeds {
     every wanted: Measurement {

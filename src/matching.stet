@@ -17,12 +17,22 @@ pub data Matches {
 // loaded differently on another night.
 data Identity { name: Text, kelvin: Kelvin, setting: Size? }
 
+spec fn Identity.is_at(self, conditions: Conditions) -> Bool {
+  @kelvin == conditions.kelvin and @setting == conditions.setting
+}
+
 fn identity_of(run: Run, experiment: Experiment) -> Identity {
+  claim result.is_at(run.conditions())
+
   Identity {
     name: run_name(run, experiment),
     kelvin: run.kelvin(),
     setting: run.conditions().setting,
   }
+}
+
+spec fn was_made_at(count: Count, conditions: Conditions) -> Bool {
+  count.kelvin == conditions.kelvin and count.setting == conditions.setting
 }
 
 pub fn match_counts(counts: [Count], experiment: Experiment) -> Matches {
@@ -32,6 +42,10 @@ pub fn match_counts(counts: [Count], experiment: Experiment) -> Matches {
   }
 
   claim every done in result.finished { done.count.seconds >= done.measurement.seconds }
+  claim every done in result.finished { was_made_at(done.count, done.measurement.conditions) }
+  claim every conditions, found in result.backgrounds {
+    every count in found { was_made_at(count, conditions) }
+  }
 
   queues = measurement_queues(experiment)
   empties = background_runs(experiment)
@@ -41,6 +55,10 @@ pub fn match_counts(counts: [Count], experiment: Experiment) -> Matches {
     invariant every wanted: Measurement {
       finished.count(done => done.measurement == wanted) + waiting.count_of(some(wanted))
         == experiment.measurements.count_of(wanted)
+    }
+
+    invariant every at, place in waiting {
+      place is none or place == experiment.measurements.get(at)
     }
 
     identity = Identity { name: count.label.name, kelvin: count.kelvin, setting: count.setting }
@@ -77,6 +95,12 @@ pub fn match_counts(counts: [Count], experiment: Experiment) -> Matches {
 
 // Returns the indexes of the measurements with each identity, in the order that they're finished.
 fn measurement_queues(experiment: Experiment) -> Map<Identity, List<Int>> {
+  claim every identity, queue in result {
+    every index in queue {
+      experiment.measurements.get(index) is some(queued) and identity.is_at(queued.conditions)
+    }
+  }
+
   wanted = experiment.measurements
   List
     .filled_by(wanted.size, index => index)
@@ -85,6 +109,8 @@ fn measurement_queues(experiment: Experiment) -> Map<Identity, List<Int>> {
 }
 
 fn background_runs(experiment: Experiment) -> Map<Identity, Run> {
+  claim every identity, run in result { identity.is_at(run.conditions()) }
+
   runs = with_backgrounds(experiment.measurements, experiment.holders)
   Map.of(runs.filter(run => run is :background(_)), run => (identity_of(run, experiment), run))
 }
