@@ -42,3 +42,16 @@ awk '
     exit !(71.5 * 3600 <= total && total <= 72 * 3600 && !spoiled)
   }
 ' plan/script.txt
+
+# A log that finishes all 20,000 measurements, with none of their backgrounds.
+awk 'BEGIN {
+  split("a b c d", names)
+  for (kelvin = 270; kelvin < 370; kelvin += 2) for (setting = 1; setting <= 4; setting++) {
+    printf "ramp %d 4\nmove detector %d\n", kelvin, 2 ^ (setting - 1)
+    for (s = 1; s <= 100; s++) printf "count 60 %03d_s%d_%dK_%s\n", ++n, s, kelvin, names[setting]
+  }
+}' > done.txt
+"$PROGRAM" large.json second --done done.txt > summary
+grep -q '20,000 of 20,000. Backgrounds reused: 0. Backgrounds owed: 200. Counts not used: 0.' summary
+test "$(grep -c '^count ' second/script.txt)" = 200
+test "$(wc -l < second/pairs.csv)" -eq 20001
