@@ -41,4 +41,4 @@
 - A label's number is all that comes before its first `_`, and is only digits. Two `count` lines may share a number if their labels differ.
 - A `lost` line may repeat a label, or come before any ramp.
 - The log's temperatures, rates, positions and times have the same ranges as the file's, and a slot or a label's number is below 2^63. A line with any other is malformed. Only the first mistake is reported.
-- A folder that holds the log is refused before planning, so that exits with 3 even if nothing is left to do.
+- A folder that holds the log is refused before planning, so that exits with 3 even if nothing is left to do. If LOG is a link in that folder to a file outside it, it can't be read, which exits with 2.

@@ -20,7 +20,7 @@ That makes a folder with three files, which are saved together or not at all:
 
 To plan again into the same folder, add `--replace`. A folder that holds anything else is refused, even a file of your own that has one of these names. Don't let another program save into the folder meanwhile, since a file that arrives in the last moment before the plans are swapped is lost with the old one.
 
-The exit code is 0 if the plan was saved, even with work dropped, 1 if no measurement fits, 2 for a mistake in the command or the file, and 3 if the plan couldn't be saved.
+The exit code is 0 if the plan was saved, even with work dropped, 1 if nothing fits, owed backgrounds don't fit or nothing is left to do, 2 for a mistake in the command, the file or the log, and 3 if the plan couldn't be saved.
 
 ## The experiment's file
 It's JSON, and [examples/night.json](examples/night.json) is one to start from. Times are whole seconds, written as `"90s"`, `"20m"` or `"1h30m"`. Temperatures are in kelvin.
@@ -50,32 +50,66 @@ Each command finishes before the next begins, and `#` starts a comment. The firs
 | `slot 3` | Puts a slot in the beam |
 | `count 1200 001_lysozyme_283K_low-q` | Counts for 1200 seconds, and saves the data under that label |
 
+## Carrying on from finished work
+Say that the beam trips during the example's third run. Copy the lines that were carried out into a log, done.txt, and change `count` to `lost` where the data is bad:
+
+    ramp 283 1
+    wait 300
+    move detector 2
+    move wavelength 6
+    slot 3
+    count 1200 001_lysozyme_283K_high-q
+    slot 4
+    count 600 002_buffer_283K_high-q
+    slot 1
+    lost 600 003_empty-quartz_283K_high-q  # the beam tripped
+
+Keep your requests, and update `granted`, `start` and any `starts_at`. Here later.json has 8h, 283 K and 21:15.
+
+    $ tmp/main later.json tmp/second --done done.txt
+    Planned 13 of 14 measurements, with 9 backgrounds.
+    It takes 7:54:10 of the 8:00:00 granted: 6:30:00 counting, and 1:24:10 moving and settling.
+    Done already: 2 of 16. Backgrounds reused: 0. Backgrounds owed: 1. Counts not used: 0.
+    Dropped 1 for lack of time, from priority 3 down.
+    Run 18 heats the rack enough to change lysozyme for good.
+
+The new runs are numbered from 004, and pairs.csv begins with the two finished measurements. After another trip, or another night, add that script's lines to the same log. Keep the log outside the plan's folder, since a folder that holds it is refused.
+
+- **Finished work.** A count matches a run if its label after the number is that run's, and the log had reached that run's temperature and positions. It finishes one measurement that asks for no more seconds: the longest, then the most important, then the first in the file. The counts that are "not used" are those that pairs.csv doesn't name.
+- **Names.** You may move a sample to another slot. But **a sample in a different kind of holder needs a new name.** Labels don't name the holder, so its old counts would be paired with the new holder's backgrounds.
+- **Backgrounds.** The plan reuses the latest in the log that's long enough for all the finished and planned measurements that share it. If there's none, one is planned for them all. One that the finished work needs anyway is *owed*, and outranks every priority, even if it means heating a fresh sample.
+- **Heating.** Once a ramp in the log reaches a sample's `irreversible_from`, that sample is changed, and `start` may be that high. Its unfinished measurements below the hottest of those ramps and `start` are dropped as "already heated". If you put in an unheated portion, add a line such as `fresh lysozyme` there. Only later ramps count for it, and its finished work stays finished.
+
 ## What's proved, and what's tested
-These are proved of the planned runs, for every experiment:
-- Every measurement has exactly one background with its holder, temperature and setting, and every background has a measurement.
-- A background is taken in its empty holder's slot. It counts for that holder's `count`, or else for as long as the longest planned measurement that shares it.
+These are proved of the planned runs, for every experiment, with or without a log:
+- Exactly one background is planned for each holder, temperature and setting at which a finished or planned measurement has none in the log that's long enough. No other is planned.
+- A background is taken in its empty holder's slot. It counts for that holder's `count`, or else for as long as the longest finished or planned measurement that shares it asks for.
 - No run heats a sample irreversibly before one of that sample's cooler, planned measurements.
 - The counts, ramps, settling and moves add up to no more than the time granted. Each ramp is rounded up to a whole second.
-- Every measurement in the expanded list is either planned or dropped, and nothing else is measured.
-- A measurement is set aside as too long just when it wouldn't fit alone with its background. No plan that keeps the rules above could have held it.
-- Of the rest, nothing is dropped while work of a lower priority is planned, and if there's any, some of it is planned.
-- If a sample's cooler measurement is dropped for lack of time, only more important work may heat that sample irreversibly. One that's set aside as too long has no such protection.
-- Work is only dropped for lack of time if adding the most important of it would overrun, in some order that goes from the coolest run to the hottest. That doesn't rule out a cleverer order in which it would fit, and now and then a few more measurements would have.
+- Every measurement in the expanded list is finished, planned or dropped, exactly once, and nothing else is measured.
+- No measurement is planned below a logged ramp that changed its sample since it was last fresh, or below `start` if there was such a ramp. Nothing else is dropped as already heated.
+- A measurement is set aside as too long just when it wouldn't fit alone with its background, or without it if one can be reused. No plan that keeps the rules above could have held it.
+- Of the rest, nothing is dropped while work of a lower priority is planned, and if there's any, some of it is planned unless a background is owed.
+- If a sample's cooler measurement is dropped for lack of time, only more important work or an owed background may heat that sample irreversibly. One that's set aside as too long has no such protection.
+- Work is only dropped for lack of time if adding the most important of it would overrun, in some order that goes from the coolest run to the hottest. That doesn't rule out a cleverer order in which it would fit, and now and then a few more measurements would have. The same goes for giving up because the owed backgrounds don't fit.
 
 These are proved of the steps before and after planning:
 - Each item of `measure` expands to just its temperatures with just its settings, with its own count and priority.
-- In a file that's accepted, no sample to be measured starts at or above its `irreversible_from`, or is in an empty holder's slot.
+- In a file that's accepted, no sample to be measured is in an empty holder's slot, or starts at or above its `irreversible_from` unless the log has changed it.
+- A logged count is only used at its own temperature and setting, and only finishes a measurement that asks for no more seconds.
+- The number that's worked out for a new run is above every number in the log.
 - By the time that each run counts, the commands have brought the instrument to that run's temperature, positions and slot, and let it settle. Each has the time that it needs, and the rack never ramps to any other temperature. This is proved on a model of the instrument, src/instrument_model.stet, which takes the file's start temperature, rates and times to be true.
-- The background that's looked up for a row of pairs.csv has that measurement's holder, temperature and setting.
+- For pairs.csv, a background is found for every finished or planned measurement. It's long enough, and has that measurement's temperature and setting. A new one has its holder too. For a reused one, that rests on matching its label, which is only tested.
 - The script, the pairing table and the timetable's rows are all made from that one plan.
 
-The proofs stop at text: they start from the values that the JSON reader gives, and end at the commands and rows before they're written out. They don't show that the program always finishes without a crash.
+The proofs stop at text: they start from the values that the readers of the JSON and the log give, and end at the commands and rows before they're written out. They don't show that the program always finishes without a crash.
 
 These are only tested:
 - Reading the JSON, putting each sample together with its holder, its limit and all of its requests, and writing the three files and the summary. Generated experiments go through the whole command, with fractional temperatures, rates and positions, and with every optional field. A second model of the instrument rehearses the text of each script, and checks the backgrounds, the heating, the time and what was dropped. Every label, comment, cell and line of the summary has to agree with it.
+- Reading the log, following its ramps and moves, matching its labels, which measurement a count finishes, and that the background reused is the latest. Generated logs go through the same rehearsal, and are compared with a slow model.
 - Which work goes first within one priority, apart from the rule on heating above.
 - That the order is a quick one. It's found by a search, and may not be the quickest. Of 200 small plans, at least 190 get the quickest order, and none spends over 10% more on changes.
 - That a crash, a failing disk or a second command never leaves a mixture of two plans.
-- That `--replace` refuses a folder with other files in it.
+- That `--replace` refuses a folder with other files in it, and that a folder with the log in it is refused.
 
-A night of 300 measurements takes about half a second to plan. The time grows quickly with the number that fit: choosing 3,000 from 20,000 takes 10 to 20 seconds, and choosing 15,000 takes about three minutes.
+A night of 300 measurements takes about half a second to plan. The time grows quickly with the number that fit: choosing 3,000 from 20,000 takes 10 to 20 seconds, and choosing 15,000 takes about three minutes. Reading a log of 20,000 counts takes under a second.
