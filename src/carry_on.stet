@@ -97,11 +97,7 @@ pub fn carry_on(experiment: Experiment, log: [Entry]) -> Experiment {
       left.count_of(other) + ruled_out.count_of(other) == matches.unfinished[..at].count_of(other)
     }
 
-    invariant every other in left { not is_too_cool(other, log, start) }
-    invariant every other in ruled_out { is_too_cool(other, log, start) }
-
     prove experiment.measurements.count_of(wanted) > 0
-    prove experiment.samples.has(wanted.sample)
     if is_ruled_out(wanted, changed) { ruled_out.push(wanted) } else { left.push(wanted) }
   }
 

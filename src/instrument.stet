@@ -150,6 +150,7 @@ pub proof fn no_shortcut(instrument: Instrument, via: Setup, to: Setup) {
   claim instrument.needed_seconds(none, to)
     <= instrument.needed_seconds(none, via) + instrument.needed_seconds(via, to)
 
+  // The first run moves every axis, whatever its setting.
   prove every count in 0..=instrument.axes.size {
     instrument.axis_seconds(none, to, count) == instrument.axis_seconds(none, via, count)
   }

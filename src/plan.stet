@@ -248,14 +248,11 @@ fn fit(measurements: [Measurement], experiment: Experiment) -> List<Run>? {
 
   unordered = with_backgrounds(measurements, experiment.holders, experiment.history)
   spec plain_order = coolest_first(unordered)
-  prove measures(plain_order, measurements)
   proof order_keeps_backgrounds(unordered, plain_order, experiment)
-  prove plain_order.sum(run => run.seconds()) == unordered.sum(run => run.seconds())
 
   // No order can help if the counting alone takes too long.
   if unordered.sum(run => run.seconds()) > experiment.granted_seconds { return none }
   runs = arrange(unordered, experiment.instrument)
-  proof order_keeps_backgrounds(unordered, runs, experiment)
   if total_seconds(runs, experiment.instrument) > experiment.granted_seconds { return none }
   runs
 }

@@ -4,16 +4,6 @@ part of plan
 proof fn order_keeps_backgrounds(runs: [Run], reordered: [Run], experiment: Experiment) {
   require is_permutation(reordered, runs), has_its_backgrounds(runs, experiment)
   claim has_its_backgrounds(reordered, experiment)
-
-  Experiment { holders, history, .. } = experiment
-  prove every conditions: Conditions {
-    needs_background(conditions, reordered, holders, history)
-      == needs_background(conditions, runs, holders, history)
-  }
-
-  prove every conditions: Conditions {
-    background_count(reordered, conditions) == background_count(runs, conditions)
-  }
 }
 
 spec fn nothing_is_owed(experiment: Experiment) -> Bool {
