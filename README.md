@@ -87,7 +87,7 @@ These are proved of the planned runs, for every experiment, with or without a lo
 - No run heats a sample irreversibly before one of that sample's cooler, planned measurements.
 - The counts, ramps, settling and moves add up to no more than the time granted. Each ramp is rounded up to a whole second.
 - Every measurement in the expanded list is finished, planned or dropped, exactly once, and nothing else is measured.
-- No measurement is planned below a logged ramp that changed its sample since it was last fresh, or below `start` if there was such a ramp. Nothing else is dropped as already heated.
+- No measurement is planned below a logged ramp that changed its sample since it was last fresh, or below `start` if there was such a ramp. Only such a measurement is dropped as already heated.
 - A measurement is set aside as too long just when it wouldn't fit alone with its background, or without it if one can be reused. No plan that keeps the rules above could have held it.
 - Of the rest, nothing is dropped while work of a lower priority is planned, and if there's any, some of it is planned unless a background is owed.
 - If a sample's cooler measurement is dropped for lack of time, only more important work or an owed background may heat that sample irreversibly. One that's set aside as too long has no such protection.
