@@ -97,12 +97,7 @@ pub spec fn is_paired(runs: [Run], holders: [Holder], history: History) -> Bool 
 
 // No measurement under these conditions counts for longer, and one counts for just this long.
 // `finished` is the longest of those that are finished already.
-pub spec fn is_longest(
-  seconds: Int,
-  conditions: Conditions,
-  runs: [Run],
-  finished: Seconds?,
-) -> Bool {
+spec fn is_longest(seconds: Int, conditions: Conditions, runs: [Run], finished: Seconds?) -> Bool {
   (every run in runs {
     if run.is_measurement_at(conditions) { run.seconds() <= seconds }
   })
@@ -112,7 +107,7 @@ pub spec fn is_longest(
     })
 }
 
-pub spec fn Run.is_measurement_at(self, conditions: Conditions) -> Bool {
+spec fn Run.is_measurement_at(self, conditions: Conditions) -> Bool {
   self is :measurement(measurement) and measurement.conditions == conditions
 }
 
