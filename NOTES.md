@@ -1,15 +1,13 @@
 # Notes
 
 ## Open questions about the spec
-- **Is a fresh portion changed if it goes into a rack that's still hot?** Only a ramp after its `fresh` line counts, as the ticket says. So it's taken as unheated even if the log goes on counting at that heat.
-- **Should a cool count finish a measurement if the log had already changed its sample?** It does, since it matches. Mark it `lost` if the data is no good.
-- **How long is a measurement's "own background", in "too long even alone", if longer finished work shares it?** We take the length that it would really be planned with, which is the finished work's.
+None.
 
 ## Rules that must always hold
 1. Each of my measurements, finished or planned, has a background that's long enough, with the same holder, temperature and setting.
 2. No time goes on a background that none of my measurements needs, or where one in the log would do.
 3. My sample is never heated irreversibly before its planned cooler measurements are done, even for an owed background.
-4. The script ends within the time that I was granted, counting every move and all settling.
+4. The script ends within the time that I was granted, counting every move, all settling and the closing ramp.
 5. My more important work is never dropped to make room for less important work. An owed background outranks every priority.
 6. Everything that I asked for is finished, planned or listed as dropped, exactly once.
 7. The script, the timetable and the pairing table all describe the same plan.
@@ -19,6 +17,8 @@
 11. Nothing is planned cooler than an irreversible heating that its sample has already had.
 12. No new run takes a number from the log.
 13. The log is never changed.
+14. With `end`, every script that's saved leaves the rack at that temperature.
+15. The script, the timetable and the summary agree on when the closing ramp ends.
 
 ## Other rules
 - Spare time isn't filled with less important work, even if hours are left idle. Only a measurement that's too long even alone is dropped without taking the less important ones with it.
@@ -27,7 +27,9 @@
 - A combination that's asked for twice is measured twice, with one background.
 - A background may come before or after its measurements, and isn't always next to them.
 - The first run is charged for settling and for every move, even if the instrument is already there.
-- The script ends with its last count. It doesn't cool the rack, and no time is kept for that.
+- Without `end`, the script ends with its last count. It doesn't cool the rack, and no time is kept for that.
+- The closing ramp is never left out to save time. It counts when the order is chosen, when work is trimmed, in "too long even alone" and in whether the owed backgrounds fit.
+- An `end` at or above a sample's `irreversible_from` is refused even if that sample has nothing to measure, or the log has changed it. The message names the first such sample in the file.
 - The timetable's clock ignores a change to or from summer time.
 - The same file and log always give the same plan.
 - A file is refused if it has an unknown field or name, two things in one slot, two settings with the same positions, a count of no time, nothing to measure, or an `irreversible_from` that isn't above the start temperature, unless the log has changed that sample.
@@ -35,6 +37,8 @@
 - Temperatures and rates are above 0 and at most 1,000,000, with up to 3 decimals. Positions have up to 6 decimals. A time is at most 1,000,000,000 seconds.
 - A file counts as part of an earlier plan only if it has one of the three names and begins as beamplan writes it. So `--replace` does discard edits that were made further down in a generated script.
 - The output folder's parent has to exist, and the folder can't be a link. If two commands save to it at the same moment, one fails as busy.
+- A cool count finishes its measurement even if the log had already changed its sample. Mark it `lost` if the data is no good.
+- In "too long even alone", a measurement's background is as long as any longer finished work that shares it.
 - A finished measurement needs a background for the time that it asked for, even if it was counted for longer.
 - In the log, the temperature and positions are those of the latest `ramp` and `move` lines. A count matches nothing until every axis has moved. Rates and `wait` lines aren't compared with the file.
 - Labels are alike when a sample called `empty-NAME` is asked for where holder NAME needs a background. Such a count in neither one's slot isn't used.

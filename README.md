@@ -78,7 +78,7 @@ The new runs are numbered from 004, and pairs.csv begins with the two finished m
 - **Finished work.** A count matches a run if its label after the number is that run's, and the log had reached that run's temperature and positions. It finishes one measurement that asks for no more seconds: the longest, then the most important, then the first in the file. The counts that are "not used" are those that pairs.csv doesn't name.
 - **Names.** You may move a sample to another slot. But **a sample in a different kind of holder needs a new name.** Labels don't name the holder, so its old counts would be paired with the new holder's backgrounds.
 - **Backgrounds.** The plan reuses the latest in the log that's long enough for all the finished and planned measurements that share it. If there's none, one is planned for them all. One that the finished work needs anyway is *owed*, and outranks every priority, even if it means heating a fresh sample.
-- **Heating.** Once a ramp in the log reaches a sample's `irreversible_from`, that sample is changed, and `start` may be that high. Its unfinished measurements below the hottest of those ramps and `start` are dropped as "already heated". If you put in an unheated portion, add a line such as `fresh lysozyme` there. Only later ramps count for it, and its finished work stays finished.
+- **Heating.** Once a ramp in the log reaches a sample's `irreversible_from`, that sample is changed, and `start` may be that high. Its unfinished measurements below the hottest of those ramps and `start` are dropped as "already heated". If you put in an unheated portion, add a line such as `fresh lysozyme` there. Only later ramps count for it, and its finished work stays finished. So if the portion goes into a rack that's still hot, repeat the `ramp` line after `fresh`.
 
 ## What's proved, and what's tested
 These are proved of the planned runs, for every experiment, with or without a log:
