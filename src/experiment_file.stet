@@ -22,6 +22,7 @@ data ExperimentEntry is Json {
 
 data TemperatureEntry {
   start: Kelvin,
+  end: Kelvin?,
   heating_per_minute: KelvinPerMinute,
   cooling_per_minute: KelvinPerMinute,
   settle: Span,
@@ -54,6 +55,11 @@ pub fn parse(text: Str, has_log: Bool = false) -> Experiment {
     }
   }
 
+  // Leaving the rack at its end temperature changes no sample, whatever a log may say.
+  claim if succeeds {
+    every sample in result.samples { is_unharmed_at(result.instrument.end, sample) }
+  }
+
   file = decode(text)
   check_slots(file)
   instrument = read_instrument(file)
@@ -72,6 +78,7 @@ pub fn parse(text: Str, has_log: Bool = false) -> Experiment {
 
     sample = Sample { name, slot: entry.slot, irreversible_from: entry.irreversible_from }
     if not has_log { check_start(sample, instrument.start) }
+    if instrument.end is some(end) { check_end(sample, end) }
     holder = holders.find_where(holder => holder.name == entry.holder)
       else fail Invalid { message: "sample {name}: there's no holder named {entry.holder}" }
     for request in entry.measure {
@@ -97,6 +104,14 @@ pub fn parse(text: Str, has_log: Bool = false) -> Experiment {
 spec fn is_well_placed(sample: Sample, start: Kelvin, holders: [Holder], has_log: Bool) -> Bool {
   (if sample.irreversible_from is some(limit) { has_log or start < limit } else { true })
     and every holder in holders { holder.slot != sample.slot }
+}
+
+spec fn is_unharmed_at(end: Kelvin?, sample: Sample) -> Bool {
+  if end is some(kelvin) and sample.irreversible_from is some(limit) {
+    kelvin < limit
+  } else {
+    true
+  }
 }
 
 fn decode(text: Str) -> ExperimentEntry {
@@ -144,6 +159,7 @@ fn read_instrument(file: ExperimentEntry) -> Instrument {
 
   Instrument {
     start: file.temperature.start,
+    end: file.temperature.end,
     heating: file.temperature.heating_per_minute,
     cooling: file.temperature.cooling_per_minute,
     settle_seconds: file.temperature.settle.seconds,
@@ -173,6 +189,13 @@ fn read_setting(name: Name, positions: Map<Name, Position>, axes: [Axis]) -> Set
 pub fn check_start(sample: Sample, start: Kelvin) {
   if sample.irreversible_from is some(limit) and limit <= start {
     message = "sample {sample.name}: irreversible_from must be above the start temperature"
+    fail Invalid { message }
+  }
+}
+
+fn check_end(sample: Sample, end: Kelvin) {
+  if sample.irreversible_from is some(limit) and limit <= end {
+    message = "sample {sample.name}: irreversible_from must be above the end temperature"
     fail Invalid { message }
   }
 }

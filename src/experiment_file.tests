@@ -1,4 +1,4 @@
-import ./fixtures { small_file, small_instrument }
+import ./fixtures { ending_at, small_file, small_instrument }
 
 test "every temperature is combined with every setting" {
   experiment = parse(small_file)
@@ -63,4 +63,26 @@ test "parts that don't agree are refused" {
 test "a file with no measurements is refused" {
   (head, _) = small_file.cut_text(`"samples"`)
   expect parse(head + `"samples": {}}`) fails Invalid { message: "there's nothing to measure" }
+}
+
+test "the end temperature has the same range as the start" {
+  no_limit = small_file.replace(`"irreversible_from": 320,`, "")
+  expect parse(ending_at("0.001", no_limit)).instrument.end == 0.001
+  expect parse(ending_at("1000000", no_limit)).instrument.end == 1_000_000
+  expect parse(ending_at(each("0", "-1", "1000000.001"), no_limit)) fails Invalid {
+    message: "temperature.end: must be more than 0 and at most 1000000",
+  }
+}
+
+test "an end that would change a sample is refused, even with a log or nothing to measure on it" {
+  has_log = each(false, true)
+  expect parse(ending_at("319.999", small_file), has_log).instrument.end == 319.999
+  expect parse(ending_at(each("320", "400"), small_file), has_log) fails Invalid {
+    message: "sample gel: irreversible_from must be above the end temperature",
+  }
+
+  idle = `"idle": {"slot": 9, "holder": "quartz", "irreversible_from": 310, "measure": []}, "salt"`
+  expect parse(ending_at("310", small_file.replace(`"salt"`, idle)), has_log) fails Invalid {
+    message: "sample idle: irreversible_from must be above the end temperature",
+  }
 }

@@ -11,6 +11,7 @@ pub data Setting { name: Name, positions: List<Position> }
 
 pub data Instrument {
   start: Kelvin,
+  end: Kelvin? = none,  // Where the rack is left after the last run, if that was asked for.
   heating: KelvinPerMinute,
   cooling: KelvinPerMinute,
   settle_seconds: Seconds,
