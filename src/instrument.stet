@@ -146,6 +146,20 @@ pub fn Instrument.change_seconds(self, from: Setup?, to: Setup) -> Int {
   seconds
 }
 
+// The time to go from the last run's setup to the end temperature. Nothing settles after that.
+pub spec fn Instrument.needed_to_close(self, last: Setup?) -> Int {
+  if last is some(setup) and @end is some(end) { @ramp_seconds(setup.kelvin, end) } else { 0 }
+}
+
+// Returns the time that the closing ramp takes. `last` is none if there are no runs.
+pub fn Instrument.closing_seconds(self, last: Setup?) -> Int {
+  claim result == @needed_to_close(last)
+
+  setup = last else return 0
+  end = @end else return 0
+  @ramp_seconds(setup.kelvin, end)
+}
+
 // Setting up by way of another setup is never quicker than going straight there.
 pub proof fn no_shortcut(instrument: Instrument, via: Setup, to: Setup) {
   claim instrument.needed_seconds(none, to)

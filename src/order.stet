@@ -4,7 +4,7 @@ import ./heating { ceiling, coolest_first, is_safe, nothing_is_spoiled }
 import ./instrument { Instrument, Setup }
 import ./polish { polish }
 import ./runs { Run }
-import ./timeline { time_after, total_seconds }
+import ./timeline { time_in_all, total_seconds }
 
 // What a draft changes as seldom as it can.
 type Grouping = by_temperature | by_setting | by_slot
@@ -15,8 +15,7 @@ type Direction = warming | cooling
 pub fn arrange(runs: [Run], instrument: Instrument) -> List<Run> {
   claim is_permutation(result, runs)
   claim nothing_is_spoiled(result)
-  claim time_after(result, instrument, runs.size)
-    <= time_after(coolest_first(runs), instrument, runs.size)
+  claim time_in_all(result, instrument) <= time_in_all(coolest_first(runs), instrument)
 
   var best = coolest_first(runs)
   for grouping in Grouping.all {

@@ -9,7 +9,7 @@ import ./runs {
   Run, background_count, background_for, can_reuse, backgrounds_suit, is_owed, is_paired,
   measurement_count, needs_background, with_backgrounds,
 }
-import ./timeline { time_after, time_of_one, time_of_two, total_seconds }
+import ./timeline { time_in_all, time_of_one, time_of_two, total_seconds }
 import ./units { Kelvin }
 
 // `too_long` wouldn't fit even alone, and `trimmed` gave way to other work. Both have the most
@@ -27,7 +27,7 @@ pub spec fn has_its_backgrounds(runs: [Run], experiment: Experiment) -> Bool {
 pub spec fn is_sound(runs: [Run], experiment: Experiment) -> Bool {
   has_its_backgrounds(runs, experiment)
     and nothing_is_spoiled(runs)
-    and time_after(runs, experiment.instrument, runs.size) <= experiment.granted_seconds
+    and time_in_all(runs, experiment.instrument) <= experiment.granted_seconds
 }
 
 // The runs measure just these, each as often as it's listed.
@@ -42,15 +42,18 @@ spec fn measures(runs: [Run], measurements: [Measurement]) -> Bool {
 spec fn overruns(runs: [Run], experiment: Experiment) -> Bool {
   has_its_backgrounds(runs, experiment)
     and is_coolest_first(runs)
-    and time_after(runs, experiment.instrument, runs.size) > experiment.granted_seconds
+    and time_in_all(runs, experiment.instrument) > experiment.granted_seconds
 }
 
-// The time to set up for this measurement and count it, and then to put its empty holder in the
-// beam and count that, unless the log has that background. Other owed backgrounds are left out.
+// The time to set up for this measurement, count it and make the closing ramp, and also to put its
+// empty holder in the beam and count that, unless the log has that background. Other owed
+// backgrounds are left out.
 spec fn seconds_alone(measurement: Measurement, experiment: Experiment) -> Int {
   Measurement { sample, conditions, seconds, .. } = measurement
   setup = Setup { kelvin: conditions.kelvin, setting: conditions.setting, slot: sample.slot }
-  measuring = experiment.instrument.needed_seconds(none, setup) + seconds
+  measuring = experiment.instrument.needed_seconds(none, setup)
+    + seconds
+    + experiment.instrument.needed_to_close(setup)
   longest = max(seconds, experiment.history.longest.get(conditions) else 0)
   if can_reuse(conditions, longest, experiment.holders, experiment.history) { return measuring }
   holder = experiment.holders.get(conditions.holder) else return 0

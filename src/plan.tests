@@ -1,5 +1,6 @@
 import ./fixtures { Wish, measure, small_instrument, two_holders }
 import ./history { History }
+import ./instrument { Instrument }
 import ./logbook { Count, Label }
 import ./units { Seconds }
 
@@ -124,4 +125,32 @@ test "a hot owed background waits for a fresh sample's cool work" {
   cool = measure(1, 200, irreversible_from: 301)
   plan = make(after(measure(1, 301), [], experiment_of(9000, [cool])))
   expect plan.runs.map(run => run.kelvin()) == [200, 200, 301]
+}
+
+fn ending_at(end: Kelvin, experiment: Experiment) -> Experiment {
+  Experiment { ..experiment, instrument: Instrument { ..experiment.instrument, end } }
+}
+
+// From 300 K, the closing ramp to 290 K takes 200 s.
+test "work is trimmed to make room for the closing ramp" {
+  second = measure(2, 300)
+  expect make(ending_at(290, experiment_of(2201, [first, second]))).trimmed.is_empty()
+  expect make(ending_at(290, experiment_of(2200, [first, second]))).trimmed == [second]
+}
+
+test "a measurement is too long if its closing ramp wouldn't fit, and takes nothing with it" {
+  expect make(ending_at(290, experiment_of(1594, [first]))).runs.size == 2
+  minor = measure(2, 290, seconds: 60, priority: 9)
+  plan = make(ending_at(290, experiment_of(1593, [first, minor])))
+  expect plan.too_long == [first] and plan.trimmed.is_empty() and plan.runs.size == 2
+}
+
+test "an owed background has to fit with its closing ramp" {
+  expect make(ending_at(290, after(first, [], experiment_of(987, [])))).runs.size == 1
+  expect make(ending_at(290, after(first, [], experiment_of(986, [])))) fails OwedTooLong {}
+}
+
+test "with nothing to run, there's no closing ramp to overrun" {
+  expect make(ending_at(4, experiment_of(10, [first])))
+    == Plan { runs: [], too_long: [first], trimmed: [] }
 }

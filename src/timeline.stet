@@ -24,6 +24,12 @@ pub spec fn time_after(runs: [Run], instrument: Instrument, count: Int) -> Int {
     + run.seconds()
 }
 
+// The time at which the script is over, with its closing ramp.
+pub spec fn time_in_all(runs: [Run], instrument: Instrument) -> Int {
+  last: Setup? = if runs.last() is some(run) { run.setup() } else { none }
+  time_after(runs, instrument, runs.size) + instrument.needed_to_close(last)
+}
+
 // How the instrument stands once it has been given all the commands of these stages.
 spec fn state_after_stages(instrument: Instrument, stages: [Stage]) -> State? {
   last = stages.last() else return state_at(instrument, none)
@@ -72,7 +78,7 @@ pub fn stages(runs: [Run], instrument: Instrument) -> List<Stage> {
 }
 
 pub fn total_seconds(runs: [Run], instrument: Instrument) -> Int {
-  claim result == time_after(runs, instrument, runs.size)
+  claim result == time_in_all(runs, instrument)
 
   var seconds = 0, from: Setup? = none
   for at, run in runs {
@@ -83,5 +89,5 @@ pub fn total_seconds(runs: [Run], instrument: Instrument) -> Int {
     from = run.setup()
   }
 
-  seconds
+  seconds + instrument.closing_seconds(from)
 }

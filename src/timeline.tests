@@ -14,3 +14,9 @@ test "each stage has its changes and then its count" {
 }
 
 expect total_seconds([], small_instrument()) == 0
+
+test "the total includes the closing ramp, unless there are no runs" {
+  instrument = Instrument { ..small_instrument(), end: 280 }
+  expect total_seconds([:measurement(measure(1, 290))], instrument) == 987 + 200
+  expect total_seconds([], instrument) == 0
+}

@@ -24,7 +24,7 @@ proof fn alone_in_any_order(measurement: Measurement, experiment: Experiment) {
     if measures(runs, [measurement])
         and has_its_backgrounds(runs, experiment)
         and nothing_is_owed(experiment) {
-      time_after(runs, experiment.instrument, runs.size) == seconds_alone(measurement, experiment)
+      time_in_all(runs, experiment.instrument) == seconds_alone(measurement, experiment)
     }
   } by {
     time_alone(runs, measurement, experiment)
@@ -34,7 +34,7 @@ proof fn alone_in_any_order(measurement: Measurement, experiment: Experiment) {
 proof fn time_alone(runs: [Run], measurement: Measurement, experiment: Experiment) {
   require measures(runs, [measurement]), has_its_backgrounds(runs, experiment)
   require nothing_is_owed(experiment)
-  claim time_after(runs, experiment.instrument, runs.size) == seconds_alone(measurement, experiment)
+  claim time_in_all(runs, experiment.instrument) == seconds_alone(measurement, experiment)
 
   conditions = measurement.conditions
   prove runs.count_of(:measurement(measurement)) == 1
