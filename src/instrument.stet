@@ -51,6 +51,10 @@ fn Instrument.ramp_seconds(self, from: Kelvin, to: Kelvin) -> Int {
   ((to.units - from.units).abs() * 60).ceil_div(@rate(from, to).units)
 }
 
+pub fn Instrument.ramp(self, from: Kelvin, to: Kelvin) -> Change {
+  Change { command: :ramp(to, @rate(from, to)), seconds: @ramp_seconds(from, to) }
+}
+
 fn Instrument.has_to_move(self, axis: Size, from: Setup?, to: Setup) -> Bool {
   before = from else return true
   @settings[before.setting].positions[axis] != @settings[to.setting].positions[axis]
@@ -95,9 +99,7 @@ pub fn Instrument.changes(self, from: Setup?, to: Setup) -> List<Change> {
 
   var changes = List<Change>()
   if from?.kelvin != to.kelvin {
-    kelvin = from?.kelvin else @start
-    command = Command.ramp(to.kelvin, @rate(kelvin, to.kelvin))
-    changes.push(Change { command, seconds: @ramp_seconds(kelvin, to.kelvin) })
+    changes.push(@ramp(from?.kelvin else @start, to.kelvin))
     changes.push(Change { command: :settle, seconds: @settle_seconds })
   }
 

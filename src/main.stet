@@ -117,7 +117,8 @@ fn run(options: Options) {
     message = if experiment.measurements.is_empty() {
       "nothing is left to do: every measurement is finished, or ruled out by heating"
     } else {
-      "no measurement fits in {granted}, with its background and the time to set up"
+      closing = if experiment.instrument.end is none { "" } else { " and for the closing ramp" }
+      "no measurement fits in {granted}, with its background and the time to set up{closing}"
     }
 
     fail Failure { problem: :nothing_fits, message }

@@ -7,16 +7,20 @@ import ./instrument { Change, Instrument }
 import ./pairing { partners }
 import ./plan { Plan }
 import ./runs { with_backgrounds }
-import ./timeline { Stage }
+import ./timeline { ClosingRamp, Stage, closing_ramp, script_end }
 import ./units { hms, number_text }
 
-// Returns a row for each run, and then a row for each measurement that was dropped.
+// Returns a row for each run and any closing ramp, and then for each measurement that was dropped.
 pub fn timetable(plan: Plan, stages: [Stage], experiment: Experiment) -> Text {
   var rows: List<List<Text>> = [
     ["Run", "Starts", "Counts from", "Ends", "In the beam", "Kelvin", "Setting", "Changes"],
   ]
 
   for index, stage in stages { rows.push(run_row(index, stage, experiment)) }
+  if closing_ramp(stages, experiment.instrument) is some(ramp) {
+    rows.push(closing_row(ramp, experiment))
+  }
+
   runs = unicode.format_table(rows, [:right, :right, :right, :right, :left, :right])
 
   ruled_out = experiment.history.ruled_out
@@ -44,6 +48,19 @@ fn run_row(index: Size, stage: Stage, experiment: Experiment) -> List<Text> {
     number_text(conditions.kelvin),
     experiment.instrument.settings[conditions.setting].name,
     stage.changes.map(change => change_text(change, experiment.instrument)).join(", "),
+  ]
+}
+
+fn closing_row(ramp: ClosingRamp, experiment: Experiment) -> List<Text> {
+  [
+    "end",
+    clock(ramp.start, experiment.starts_at),
+    "",
+    clock(ramp.end(), experiment.starts_at),
+    "",
+    number_text(ramp.kelvin),
+    "",
+    change_text(ramp.change, experiment.instrument),
   ]
 }
 
@@ -86,7 +103,7 @@ pub fn summary(plan: Plan, stages: [Stage], experiment: Experiment) -> Text {
   measured = plan.runs.count(run => run is :measurement(_))
   backgrounds = plan.runs.size - measured
   counting = plan.runs.sum(run => run.seconds())
-  total = stages.last()?.end() else 0
+  total = script_end(stages, experiment.instrument)
   unfinished = experiment.measurements.size + experiment.history.ruled_out.size
   var text = "Planned {measured.with_commas()} of "
   text += unfinished.with_noun("measurement", "measurements")
@@ -105,6 +122,10 @@ pub fn summary(plan: Plan, stages: [Stage], experiment: Experiment) -> Text {
 
   for sample in experiment.samples {
     if heating_warning(plan, sample, experiment.history) is some(warning) { text += warning }
+  }
+
+  if experiment.instrument.end is some(end) {
+    text += "The rack is left at {number_text(end)} K.\n"
   }
 
   text

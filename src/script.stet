@@ -5,7 +5,7 @@ import ./instrument { Change, Instrument }
 import ./logbook { Count }
 import ./pairing { partners }
 import ./runs { Run }
-import ./timeline { Stage }
+import ./timeline { Stage, closing_ramp }
 import ./units { hms, number_text }
 
 const signature = "# Made by beamplan."
@@ -20,6 +20,11 @@ pub fn script(stages: [Stage], experiment: Experiment) -> Text {
     text += "\n# Run {number}, from {hms(stage.start)} to {hms(stage.end())}\n"
     for change in stage.changes { text += "{command_line(change, experiment.instrument)}\n" }
     text += "count {stage.run.seconds()} {label(index, stage.run, experiment)}\n"
+  }
+
+  if closing_ramp(stages, experiment.instrument) is some(ramp) {
+    text += "\n# Closing ramp, from {hms(ramp.start)} to {hms(ramp.end())}\n"
+    text += "{command_line(ramp.change, experiment.instrument)}\n"
   }
 
   text

@@ -4,6 +4,7 @@ part proofs/timeline
 import ./instrument { Change, Instrument, Setup, no_shortcut }
 import ./instrument_model { State, state_after, state_at }
 import ./runs { Run }
+import ./units { Kelvin }
 
 // A run, and the changes that get the instrument ready for it.
 pub data Stage { start: Int, changes: List<Change>, run: Run }
@@ -11,6 +12,11 @@ pub data Stage { start: Int, changes: List<Change>, run: Run }
 pub fn Stage.count_start(self) -> Int { @start + @changes.sum(change => change.seconds) }
 
 pub fn Stage.end(self) -> Int { @count_start() + @run.seconds() }
+
+// The ramp that leaves the rack at its end temperature, `kelvin`. It isn't a run.
+pub data ClosingRamp { start: Int, kelvin: Kelvin, change: Change }
+
+pub fn ClosingRamp.end(self) -> Int { @start + @change.seconds }
 
 // The time at which the first `count` runs are over, with every change and every count.
 pub spec fn time_after(runs: [Run], instrument: Instrument, count: Int) -> Int {
@@ -75,6 +81,20 @@ pub fn stages(runs: [Run], instrument: Instrument) -> List<Stage> {
   }
 
   stages
+}
+
+// Returns none if no end temperature was asked for, or the last run is at it already.
+pub fn closing_ramp(stages: [Stage], instrument: Instrument) -> ClosingRamp? {
+  kelvin = try instrument.end
+  last = try stages.last()
+  if last.run.kelvin() == kelvin { return none }
+  ClosingRamp { start: last.end(), kelvin, change: instrument.ramp(last.run.kelvin(), kelvin) }
+}
+
+// Returns the time at which the script is over.
+pub fn script_end(stages: [Stage], instrument: Instrument) -> Int {
+  if closing_ramp(stages, instrument) is some(ramp) { return ramp.end() }
+  stages.last()?.end() else 0
 }
 
 pub fn total_seconds(runs: [Run], instrument: Instrument) -> Int {
