@@ -20,14 +20,23 @@ pub fn arrange(runs: [Run], instrument: Instrument) -> List<Run> {
   var best = coolest_first(runs)
   for grouping in Grouping.all {
     for direction in Direction.all {
-      var candidate = draft(runs, instrument, grouping, direction)
-      polish(edit candidate, instrument)
-      is_quicker = total_seconds(candidate, instrument) < total_seconds(best, instrument)
-      if is_quicker and is_safe(candidate) { best = candidate }
+      consider(draft(runs, instrument, grouping, direction), edit best, instrument)
     }
   }
 
+  // The search mustn't do worse than planning with no end, and adding the ramp by hand.
+  if instrument.end is not none {
+    consider(arrange(runs, Instrument { ..copy instrument, end: none }), edit best, instrument)
+  }
+
   best
+}
+
+// Polishes the candidate, and makes it the best if it's then safe and quicker.
+fn consider(take candidate: List<Run>, edit best: List<Run>, instrument: Instrument) {
+  polish(edit candidate, instrument)
+  is_quicker = total_seconds(candidate, instrument) < total_seconds(best, instrument)
+  if is_quicker and is_safe(candidate) { best = candidate }
 }
 
 // Builds an order one run at a time. The next is the most attractive of those that spoil no other.

@@ -63,13 +63,24 @@ test "from a hot start, the order cools" {
     == [310, 290, 280]
 }
 
+test "the order finishes near the end temperature" {
+  expect kelvins(arrange(grid(), Instrument { ..small_instrument(), end: 280 })).last() == 280
+  expect kelvins(arrange(grid(), Instrument { ..small_instrument(), end: 310 })).last() == 310
+}
+
+test "irreversible heating stays last, though the closing ramp is then longer" {
+  instrument = Instrument { ..small_instrument(), end: 280 }
+  expect kelvins(arrange(grid(irreversible_from: 310), instrument)).last() == 310
+}
+
 // `arrange` would pass over an unsafe draft, so a mistake there would only show as lost time.
 test "every draft is safe, and polishing keeps it safe and never slows it" (
   wishes: List<Wish>,
   grouping: Grouping,
   direction: Direction,
 ) {
-  instrument = each(small_instrument(), with_slow_detector())
+  end: Kelvin? = each(none, 290)
+  instrument = Instrument { ..each(small_instrument(), with_slow_detector()), end }
   runs = with_backgrounds(wishes.map(wish => wish.measurement()), two_holders)
   var order = draft(runs, instrument, grouping, direction)
   expect is_safe(order)
@@ -77,6 +88,14 @@ test "every draft is safe, and polishing keeps it safe and never slows it" (
   polish(edit order, instrument)
   expect is_safe(order)
   expect total_seconds(order, instrument) <= before
+}
+
+test "the order is no slower than the one with no end, with the ramp added" (wishes: List<Wish>) {
+  open_ended = each(small_instrument(), with_slow_detector())
+  instrument = Instrument { ..open_ended, end: each(270, 300) }
+  runs = with_backgrounds(wishes.map(wish => wish.measurement()), two_holders)
+  expect total_seconds(arrange(runs, instrument), instrument)
+    <= total_seconds(arrange(runs, open_ended), instrument)
 }
 
 // The least time that any safe order spends on changes, by trying every set of finished runs.
@@ -99,10 +118,12 @@ fn least_change_seconds(runs: [Run], instrument: Instrument) -> Int {
     quickest = longer
   }
 
-  quickest.values().min() else panic("some order is safe")
+  totals = quickest.map((key, so_far) => so_far + instrument.closing_seconds(runs[key.1].setup()))
+  totals.min() else panic("some order is safe")
 }
 
 test "on small plans, the order is nearly always the quickest that there is" {
+  end: Kelvin? = each(none, 270, 295.5, 309)
   var rng = random.new(1), misses = 0
   for _ in 0..200 {
     measurements = List.filled_by(
@@ -118,6 +139,7 @@ test "on small plans, the order is nearly always the quickest that there is" {
 
     instrument = Instrument {
       ..small_instrument(),
+      end,
       slot_seconds: 10 << rng.below(8),
       axes: small_instrument().axes.map(axis => Axis { ..axis, move_seconds: 10 << rng.below(8) }),
     }

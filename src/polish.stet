@@ -13,8 +13,10 @@ pub fn polish(edit order: [Run], instrument: Instrument) {
   var improved = true
   while improved {
     improved = false
-    for start in 0..order.size {
-      if find_reversal(order, instrument, start) is some(end) {
+
+    // The cut after the last run is tried too, since an exchange may only shorten the closing ramp.
+    for start in 0..=order.size {
+      if start < order.size and find_reversal(order, instrument, start) is some(end) {
         order[start..end].reverse()
         improved = true
       }
@@ -28,10 +30,12 @@ pub fn polish(edit order: [Run], instrument: Instrument) {
 }
 
 // A cut is a place between two runs, or at either end, and has the index of the run after it.
-// This returns the time from the run before one cut to the run after another.
+// This returns the time from the run before one cut to the run after another, or to the end of the
+// script if no run is after it.
 fn link_seconds(order: [Run], instrument: Instrument, from_cut: Int, to_cut: Int) -> Int {
-  to = order.get(to_cut) else return 0
-  instrument.change_seconds(order.get(from_cut - 1).map(run => run.setup()), to.setup())
+  from = order.get(from_cut - 1).map(run => run.setup())
+  to = order.get(to_cut) else return instrument.closing_seconds(from)
+  instrument.change_seconds(from, to.setup())
 }
 
 // Returns the end of a stretch from `start` that's both safe and quicker backward.
