@@ -17,6 +17,11 @@ test "only the ramps since that sample was last fresh count" {
   expect ruled_out("ramp 400 6\nfresh gel\nramp 320 3\nfresh salt") == [290.5, 290.5]
 }
 
+test "a portion that goes into a hot rack is only changed if the ramp is repeated" {
+  expect ruled_out("ramp 330 6\nfresh gel") == []
+  expect ruled_out("ramp 330 6\nfresh gel\nramp 330 6") == [290.5, 290.5]
+}
+
 test "a hot start is only for a changed sample, and counts as its heating" {
   expect ruled_out("ramp 320 6", start: "331") == [330, 330, 290.5, 290.5]
   expect ruled_out(

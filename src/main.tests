@@ -192,11 +192,11 @@ fn plan_and_rehearse(night: Night, past: Past) {
 
   expect result.exit_code == 0
   script = saved("plan/script.txt")
-  counts = rehearsal.rehearse(night, script)
-  rehearsal.check_rules(night, past, counts)
-  paperwork.check_script(night, past, counts, script)
-  paperwork.check_pairs(night, past, counts, saved("plan/pairs.csv"))
-  paperwork.check_timetable(night, past, counts, result.stdout, saved("plan/timetable.txt"))
+  rehearsed = rehearsal.rehearse(night, script)
+  rehearsal.check_rules(night, past, rehearsed)
+  paperwork.check_script(night, past, rehearsed, script)
+  paperwork.check_pairs(night, past, rehearsed.counts, saved("plan/pairs.csv"))
+  paperwork.check_timetable(night, past, rehearsed, result.stdout, saved("plan/timetable.txt"))
 
   // Whatever it wrote, it knows as a plan.
   expect run_command("short.json plan") == refusal(3, holds_a_plan)
@@ -227,6 +227,7 @@ fn short_night(requests: [Request]) -> Night {
     minutes: 0,
     starts_at: 0,
     start: 0,
+    end: 0,
     rates: 0,
     detector: 0,
     slot_change: 0,

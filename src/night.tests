@@ -10,6 +10,7 @@ pub data Night {
   minutes: u16,
   starts_at: u8,
   start: u8,
+  end: u8,
   rates: u8,
   detector: u8,
   slot_change: u8,
@@ -89,6 +90,12 @@ pub fn Night.cooling(self) -> Text { ["11", "0.75", "13.001"][@rates / 3 % 3] }
 pub fn Night.detector_seconds(self) -> Int { [0, 50, 900][@detector % 3] }
 pub fn Night.slot_seconds(self) -> Int { [0, 7, 600][@slot_change % 3] }
 
+// These are below every limit, and some are temperatures that runs have too.
+pub fn Night.end_kelvin(self) -> Text? {
+  choices: List<Text?> = [none, "295", none, "280", "309.999", none, "250.125"]
+  choices[@end % 7]
+}
+
 // The time of day, as the file has it and in seconds since midnight.
 pub fn Night.clock_start(self) -> (Text, Int)? {
   choices: List<(Text, Int)?> = [none, ("20:00", 72_000), ("23:59:30", 86_370), ("00:00", 0)]
@@ -124,13 +131,14 @@ fn Night.holder_entry(self, holder: Int) -> Text {
 
 pub fn Night.file(self) -> Text {
   starts_at = if @clock_start() is some((time, _)) { "\"starts_at\": \"{time}\", " } else { "" }
+  end = if @end_kelvin() is some(kelvin) { "\"end\": {kelvin}, " } else { "" }
   setting_entries = settings.map(((name, (detector, chopper))) => {
     "\"{name}\": \{\"chopper\": {chopper}, \"detector\": {detector}}"
   })
 
   """
     \{"granted": "{@granted()}s", {starts_at}"slot_change": "{@slot_seconds()}s",
-     "temperature": \{"start": {@start_kelvin()}, "heating_per_minute": {@heating()},
+     "temperature": \{"start": {@start_kelvin()}, {end}"heating_per_minute": {@heating()},
                      "cooling_per_minute": {@cooling()}, "settle": "{settle_seconds}s"},
      "axes": \{"detector": "{@detector_seconds()}s", "chopper": "{chopper_seconds}s"},
      "settings": \{{setting_entries.join(",")}},

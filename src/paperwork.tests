@@ -2,7 +2,7 @@
 // rehearsal, this calls none of the program's code.
 import ./night { Night, Wanted, limit_of, sample_count, thousandths }
 import ./past { Logged, Past }
-import ./rehearsal { Count, fits_alone, planned_work }
+import ./rehearsal { Closing, Count, Rehearsal, fits_alone, planned_work }
 
 fn hms(seconds: Int) -> Text {
   "{seconds / 3600}:{(seconds % 3600 / 60).zero_pad(2)}:{(seconds % 60).zero_pad(2)}"
@@ -14,15 +14,21 @@ fn occupant(slot: Int, joiner: Str) -> Text {
 }
 
 // Each label and each comment says what really happens.
-pub fn check_script(night: Night, past: Past, counts: [Count], script: Str) {
+pub fn check_script(night: Night, past: Past, rehearsed: Rehearsal, script: Str) {
   var comments: List<Text> = [
     "# Made by beamplan. The times assume that the rack starts at {night.start_kelvin()} K.",
   ]
-  for index, count in counts {
+  for index, count in rehearsed.counts {
     subject = occupant(count.slot, "-")
     number = past.last_number + index + 1
     expect count.label == "{number.zero_pad(3)}_{subject}_{count.kelvin}K_{count.setting}"
     comments.push("# Run {number}, from {hms(count.start)} to {hms(count.end)}")
+  }
+
+  if rehearsed.closing is some(Closing { start, end, .. }) {
+    comment = "# Closing ramp, from {hms(start)} to {hms(end)}"
+    comments.push(comment)
+    expect script.contains("\n\n{comment}\nramp ")
   }
 
   expect script.lines().filter(line => line.starts_with("#")).join("\n") == comments.join("\n")
@@ -92,10 +98,11 @@ fn history_lines(night: Night, past: Past, counts: [Count]) -> Text {
   done + "Dropped {past.ruled_out().size.with_commas()} that earlier heating ruled out.\n"
 }
 
-fn summary(night: Night, past: Past, counts: [Count], dropped: Dropped) -> Text {
+fn summary(night: Night, past: Past, rehearsed: Rehearsal, dropped: Dropped) -> Text {
+  counts = rehearsed.counts
   backgrounds = counts.count(count => count.is_background())
   counting = counts.sum(count => count.seconds)
-  total = counts[counts.size - 1].end
+  total = rehearsed.end()
   asked = past.unfinished.size.with_noun("measurement", "measurements")
   var text = "Planned {(counts.size - backgrounds).with_commas()} of {asked}, "
   text += "with {backgrounds.with_noun("background", "backgrounds")}.\n"
@@ -111,7 +118,9 @@ fn summary(night: Night, past: Past, counts: [Count], dropped: Dropped) -> Text 
     text += "Dropped {trimmed} for lack of time, from priority {priority} down.\n"
   }
 
-  text + List.filled_by(sample_count, slot => heating_warning(slot, past, counts, dropped)).join("")
+  for slot in 0..sample_count { text += heating_warning(slot, past, counts, dropped) }
+  if night.end_kelvin() is some(kelvin) { text += "The rack is left at {kelvin} K.\n" }
+  text
 }
 
 fn heating_warning(slot: Int, past: Past, counts: [Count], dropped: Dropped) -> Text {
@@ -155,13 +164,24 @@ fn without_padding(line: Str) -> Text {
   line.split_text("  ").map(cell => copy cell.trim()).filter(cell => not cell.is_empty()).join("|")
 }
 
-pub fn check_timetable(night: Night, past: Past, counts: [Count], printed: Str, timetable: Str) {
+pub fn check_timetable(
+  night: Night,
+  past: Past,
+  rehearsed: Rehearsal,
+  printed: Str,
+  timetable: Str,
+) {
+  counts = rehearsed.counts
   dropped = dropped_work(night, past, counts)
-  expect printed == summary(night, past, counts, dropped)
+  expect printed == summary(night, past, rehearsed, dropped)
 
   var rows: List<Text> = ["Run|Starts|Counts from|Ends|In the beam|Kelvin|Setting|Changes"]
   for index, count in counts {
     rows.push(run_row(night, past.last_number + index + 1, count))
+  }
+
+  if rehearsed.closing is some(Closing { kelvin, start, end }) {
+    rows.push("end|{clock(night, start)}|{clock(night, end)}|{kelvin}|ramp {end - start}s")
   }
 
   dropped_rows = past.ruled_out().map(work => dropped_row(work, "already heated"))

@@ -19,6 +19,14 @@ pub data Count {
   changes: List<(Text, Int)>,
 }
 
+// A ramp after the last count.
+pub data Closing { kelvin: Text, start: Int, end: Int }
+
+pub data Rehearsal { counts: List<Count>, closing: Closing? }
+
+// When the script's last command is over.
+pub fn Rehearsal.end(self) -> Int { @closing?.end else @counts[@counts.size - 1].end }
+
 pub fn Count.is_background(self) -> Bool { @slot >= sample_count }
 
 // A count doesn't show its priority.
@@ -43,7 +51,11 @@ fn ramp_seconds(night: Night, from: Str, to: Str) -> Int {
   ((thousandths(to) - thousandths(from)).abs() * 60 + per_minute - 1) / per_minute
 }
 
-pub fn rehearse(night: Night, script: Str) -> List<Count> {
+fn closing_seconds(night: Night, from: Str) -> Int {
+  ramp_seconds(night, from, night.end_kelvin() else return 0)
+}
+
+pub fn rehearse(night: Night, script: Str) -> Rehearsal {
   var counts = List<Count>(), changes = List<(Text, Int)>()
   var slot = -1, positions: (Text, Text) = ("", "")
   var kelvin = night.start_kelvin(), hottest = thousandths(kelvin), waited = 0
@@ -95,9 +107,16 @@ pub fn rehearse(night: Night, script: Str) -> List<Count> {
     }
   }
 
-  // Anything after the last count would take time that nothing accounts for.
-  expect changes.is_empty()
-  counts
+  // The rack is left as asked, and nothing follows the last count but a ramp that's needed for it.
+  last = counts[counts.size - 1]
+  expect kelvin == (night.end_kelvin() else last.kelvin)
+  if kelvin == last.kelvin {
+    expect changes.is_empty()
+    return Rehearsal { counts, closing: none }
+  }
+
+  expect changes.size == 1 and changes[0].0 == "ramp"
+  Rehearsal { counts, closing: Closing { kelvin, start: last.end, end: last.end + changes[0].1 } }
 }
 
 pub fn fits_alone(night: Night, past: Past, wanted: Wanted) -> Bool {
@@ -111,7 +130,8 @@ pub fn fits_alone(night: Night, past: Past, wanted: Wanted) -> Bool {
     0
   }
 
-  setting_up + night.slot_seconds() + wanted.seconds + background <= night.granted()
+  closing = closing_seconds(night, wanted.kelvin)
+  setting_up + night.slot_seconds() + wanted.seconds + background + closing <= night.granted()
 }
 
 // The most that the owed backgrounds could take from the coolest to the hottest, if everything had
@@ -125,11 +145,12 @@ pub fn slowest_owed_seconds(night: Night, past: Past) -> Int {
     kelvin = work.kelvin
   }
 
-  seconds
+  if past.owed(night).is_empty() { 0 } else { seconds + closing_seconds(night, kelvin) }
 }
 
-pub fn check_rules(night: Night, past: Past, counts: [Count]) {
-  expect counts.all(count => count.end <= night.granted())
+pub fn check_rules(night: Night, past: Past, rehearsed: Rehearsal) {
+  counts = rehearsed.counts
+  expect rehearsed.end() <= night.granted()
   for count in counts {
     if limit_of(count.slot) is some(limit) {
       hottest = max(count.hottest, past.hottest[count.slot])
