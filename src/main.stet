@@ -97,7 +97,20 @@ fn run(options: Options) {
         identical(planned, experiment)
           and documents.script == script.script(stages, experiment)
           and documents.pairs == script.pairs(chosen.runs, experiment)
+          and documents.timetable.starts_with(report.summary(chosen, stages, experiment))
           and documents.timetable.ends_with(report.timetable(chosen, stages, experiment))
+      }
+    }
+  }
+
+  // A script that's saved leaves the rack at any end temperature, within the time granted.
+  claim before save(_, documents, _) {
+    any read_experiment(_, _) returned experiment {
+      any timeline.stages(_, _) returned stages {
+        ramp = timeline.closing_ramp(stages, experiment.instrument)
+        documents.script == script.script(stages, experiment)
+          and timeline.leaves_rack_at_end(stages, ramp, experiment.instrument)
+          and timeline.script_end(stages, experiment.instrument) <= experiment.granted_seconds
       }
     }
   }

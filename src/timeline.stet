@@ -1,7 +1,7 @@
 // Lays an order of runs out in time. All times are in seconds from the start of the script.
 part proofs/timeline
 
-import ./instrument { Change, Instrument, Setup, no_shortcut }
+import ./instrument { Change, Instrument, Setup, no_shortcut, no_shortcut_to_end }
 import ./instrument_model { State, state_after, state_at }
 import ./runs { Run }
 import ./units { Kelvin }
@@ -46,6 +46,19 @@ spec fn state_after_stages(instrument: Instrument, stages: [Stage]) -> State? {
   )
 }
 
+// Once the instrument has been given these stages and their closing ramp, the rack is at the end
+// temperature, if there is one.
+pub spec fn leaves_rack_at_end(
+  stages: [Stage],
+  ramp: ClosingRamp?,
+  instrument: Instrument,
+) -> Bool {
+  end = instrument.end else return true
+  state = state_after_stages(instrument, stages) else return false
+  closing = ramp else return state.kelvin == end
+  state_after(instrument, state, [closing.change])?.kelvin == end
+}
+
 pub fn stages(runs: [Run], instrument: Instrument) -> List<Stage> {
   // Each run has a stage, which starts when the one before it ends and lasts as long as it needs.
   claim result.size == runs.size
@@ -61,12 +74,20 @@ pub fn stages(runs: [Run], instrument: Instrument) -> List<Stage> {
     state_after_stages(instrument, result[..at + 1]) == state_at(instrument, run.setup())
   }
 
-  // The rack only ever ramps to the temperature of the run that's next.
+  // A stage only ever ramps to the temperature of its own run.
   claim every stage in result {
     every change in stage.changes {
       if change.command is :ramp(kelvin, _) { kelvin == stage.run.kelvin() }
     }
   }
+
+  // With their closing ramp, they leave the rack as asked, and take the time that was kept for
+  // them.
+  claim if not runs.is_empty() {
+    leaves_rack_at_end(result, closing_ramp(result, instrument), instrument)
+  }
+
+  claim script_end(result, instrument) == time_in_all(runs, instrument)
 
   var stages = List<Stage>(), start = 0, from: Setup? = none
   for at, run in runs {
@@ -85,6 +106,17 @@ pub fn stages(runs: [Run], instrument: Instrument) -> List<Stage> {
 
 // Returns none if no end temperature was asked for, or the last run is at it already.
 pub fn closing_ramp(stages: [Stage], instrument: Instrument) -> ClosingRamp? {
+  claim (result is not none)
+    == (instrument.end is some(end) and stages.last() is some(final) and final.run.kelvin() != end)
+
+  // It follows the last count at once, and goes to the temperature that's reported for it.
+  claim if result is some(ramp) {
+    ramp.start == stages.last()?.end()
+      and ramp.kelvin == instrument.end
+      and ramp.change.command is :ramp(to, _)
+      and to == ramp.kelvin
+  }
+
   kelvin = try instrument.end
   last = try stages.last()
   if last.run.kelvin() == kelvin { return none }
@@ -93,6 +125,9 @@ pub fn closing_ramp(stages: [Stage], instrument: Instrument) -> ClosingRamp? {
 
 // Returns the time at which the script is over.
 pub fn script_end(stages: [Stage], instrument: Instrument) -> Int {
+  // The summary's total is the time that the script and the timetable give for the ramp's end.
+  claim if closing_ramp(stages, instrument) is some(closing) { result == closing.end() }
+
   if closing_ramp(stages, instrument) is some(ramp) { return ramp.end() }
   stages.last()?.end() else 0
 }
