@@ -23,6 +23,17 @@ cp -r plan first
 "$PROGRAM" night.json plan --replace > summary
 diff -r first plan
 
+# README.md's closing ramp.
+sed 's/"start": 295/"start": 295, "end": 295/' night.json > closed.json
+"$PROGRAM" closed.json closed > summary
+grep -q '^Planned 14 of 16 ' summary
+test "$(tail -n 1 summary)" = 'The rack is left at 295 K.'
+tail -n 2 closed/script.txt > closing
+diff - closing <<END
+# Closing ramp, from 7:36:10 to 8:31:10
+ramp 295 1
+END
+
 # README.md's beam trip, in which the third count is lost.
 sed '/ 003_/{s/^count/lost/;q;}' plan/script.txt > done.txt
 sed 's/"9h"/"8h"/; s/"20:00"/"21:15"/; s/"start": 295/"start": 283/' night.json > later.json

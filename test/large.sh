@@ -1,7 +1,10 @@
 #!/bin/sh
 # Plans far more than a night's work: 100 samples at 50 temperatures and 4 settings, in three days.
 # Then it adds up the script's commands, and checks that they nearly fill the time and no more.
+# An argument gives the temperature to leave the rack at.
 set -e
+end=$1
+end_field=${end:+", \"end\": $end"}
 
 awk 'BEGIN {
   for (t = 0; t < 50; t++) kelvin = kelvin (t ? "," : "") 270 + 2 * t
@@ -15,7 +18,7 @@ awk 'BEGIN {
 cat > large.json <<END
 {
   "granted": "72h",
-  "temperature": {"start": 296, "heating_per_minute": 4, "cooling_per_minute": 2, "settle": "1m"},
+  "temperature": {"start": 296$end_field, "heating_per_minute": 4, "cooling_per_minute": 2, "settle": "1m"},
   "slot_change": "10s",
   "axes": {"detector": "5m"},
   "settings": {"a": {"detector": 1}, "b": {"detector": 2}, "c": {"detector": 4}, "d": {"detector": 8}},
@@ -26,7 +29,7 @@ END
 
 "$PROGRAM" large.json plan > summary
 grep -q 'of 20,000 measurements' summary
-awk '
+awk -v end="$end" '
   BEGIN { kelvin = hottest = 296 }
   $1 == "ramp" {
     total += ($2 > kelvin ? $2 - kelvin : kelvin - $2) * 60 / $3
@@ -39,7 +42,7 @@ awk '
   $1 == "count" && slot > 0 && slot % 7 == 0 && hottest >= 300 + slot && hottest > kelvin { spoiled++ }
   END {
     print total " seconds, " spoiled + 0 " spoiled"
-    exit !(71.5 * 3600 <= total && total <= 72 * 3600 && !spoiled)
+    exit !(71.5 * 3600 <= total && total <= 72 * 3600 && !spoiled && (end == "" || kelvin == end))
   }
 ' plan/script.txt
 
