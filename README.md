@@ -29,7 +29,7 @@ It's JSON, and [examples/night.json](examples/night.json) is one to start from. 
 |-|-|
 | `granted` | The time that you have |
 | `starts_at` | Optional. A time of day for the timetable, which otherwise counts from zero |
-| `temperature` | The rack's `start` temperature, its `heating_per_minute` and `cooling_per_minute`, and the time to `settle` after each ramp |
+| `temperature` | The rack's `start` temperature, its `heating_per_minute` and `cooling_per_minute`, and the time to `settle` after each ramp. An optional `end` is the temperature to [leave the rack at](#leaving-the-rack-at-a-temperature) |
 | `slot_change` | The time to put another slot of the rack in the beam |
 | `axes` | Each thing that moves between settings, and the time that a move takes. Give its longest |
 | `settings` | Each setting's position for every axis, as a number |
@@ -49,6 +49,18 @@ Each command finishes before the next begins, and `#` starts a comment. The firs
 | `move detector 8` | Moves an axis |
 | `slot 3` | Puts a slot in the beam |
 | `count 1200 001_lysozyme_283K_low-q` | Counts for 1200 seconds, and saves the data under that label |
+
+## Leaving the rack at a temperature
+Without `end`, the script stops at its last count, however hot that is. Add `"end": 295` to the example's `temperature`, and its script finishes with:
+
+    # Closing ramp, from 7:36:10 to 8:31:10
+    ramp 295 1
+
+The ramp goes at the heating or cooling rate, with no settling afterwards. It isn't a run, so it has no number and isn't in pairs.csv. The timetable has a row for it, marked `end`. If the last run is at `end` already, there's no closing ramp. Either way, the summary's last line is `The rack is left at 295 K.`
+
+The ramp has to fit in your time, and the summary counts it as moving and settling. So it may cost some work: the example now plans 14 measurements and not 15. It works with `--done` too, and in a log it's an ordinary ramp. If there's nothing to run, no plan is saved, even just to ramp.
+
+`end` has the same range as `start`, and has to be below every sample's `irreversible_from`, even if a log has changed that sample already.
 
 ## Carrying on from finished work
 Say that the beam trips during the example's third run. Copy the lines that were carried out into a log, done.txt, and change `count` to `lost` where the data is bad:
@@ -85,31 +97,32 @@ These are proved of the planned runs, for every experiment, with or without a lo
 - Exactly one background is planned for each holder, temperature and setting at which a finished or planned measurement has none in the log that's long enough. No other is planned.
 - A background is taken in its empty holder's slot. It counts for that holder's `count`, or else for as long as the longest finished or planned measurement that shares it asks for.
 - No run heats a sample irreversibly before one of that sample's cooler, planned measurements.
-- The counts, ramps, settling and moves add up to no more than the time granted. Each ramp is rounded up to a whole second.
+- The counts, ramps, settling and moves add up to no more than the time granted, with any closing ramp. Each ramp is rounded up to a whole second.
 - Every measurement in the expanded list is finished, planned or dropped, exactly once, and nothing else is measured.
 - No measurement is planned below a logged ramp that changed its sample since it was last fresh, or below `start` if there was such a ramp. Only such a measurement is dropped as already heated.
-- A measurement is set aside as too long just when it wouldn't fit alone with its background, or without it if one can be reused. No plan that keeps the rules above could have held it.
+- A measurement is set aside as too long just when it wouldn't fit alone with any closing ramp and its background, or without the background if one can be reused. No plan that keeps the rules above could have held it.
 - Of the rest, nothing is dropped while work of a lower priority is planned, and if there's any, some of it is planned unless a background is owed.
 - If a sample's cooler measurement is dropped for lack of time, only more important work or an owed background may heat that sample irreversibly. One that's set aside as too long has no such protection.
 - Work is only dropped for lack of time if adding the most important of it would overrun, in some order that goes from the coolest run to the hottest. That doesn't rule out a cleverer order in which it would fit, and now and then a few more measurements would have. The same goes for giving up because the owed backgrounds don't fit.
 
 These are proved of the steps before and after planning:
 - Each item of `measure` expands to just its temperatures with just its settings, with its own count and priority.
-- In a file that's accepted, no sample to be measured is in an empty holder's slot, or starts at or above its `irreversible_from` unless the log has changed it.
+- In a file that's accepted, no sample to be measured is in an empty holder's slot, or starts at or above its `irreversible_from` unless the log has changed it. Any `end` is below every sample's `irreversible_from`.
 - A logged count is only used at its own temperature and setting, and only finishes a measurement that asks for no more seconds.
 - The number that's worked out for a new run is above every number in the log.
-- By the time that each run counts, the commands have brought the instrument to that run's temperature, positions and slot, and let it settle. Each has the time that it needs, and the rack never ramps to any other temperature. This is proved on a model of the instrument, src/instrument_model.stet, which takes the file's start temperature, rates and times to be true.
+- By the time that each run counts, the commands have brought the instrument to that run's temperature, positions and slot, and let it settle. Each has the time that it needs, and the rack never ramps to any other temperature before the last count. This is proved on a model of the instrument, src/instrument_model.stet, which takes the file's start temperature, rates and times to be true.
+- With `end`, the commands of every script that's saved leave the rack at that temperature, on the same model. There's a closing ramp just when the last run is at another temperature. It starts as that run ends, and the total that's worked out for the summary is the time at which it ends. That the script, the timetable and the summary each print that time is only tested.
 - For pairs.csv, a background is found for every finished or planned measurement. It's long enough, and has that measurement's temperature and setting. A new one has its holder too. For a reused one, that rests on matching its label, which is only tested.
-- The script, the pairing table and the timetable's rows are all made from that one plan.
+- The script, the pairing table, the timetable's rows and the summary above them are all made from that one plan.
 
 The proofs stop at text: they start from the values that the readers of the JSON and the log give, and end at the commands and rows before they're written out. They don't show that the program always finishes without a crash.
 
 These are only tested:
-- Reading the JSON, putting each sample together with its holder, its limit and all of its requests, and writing the three files and the summary. Generated experiments go through the whole command, with fractional temperatures, rates and positions, and with every optional field. A second model of the instrument rehearses the text of each script, and checks the backgrounds, the heating, the time and what was dropped. Every label, comment, cell and line of the summary has to agree with it.
+- Reading the JSON, putting each sample together with its holder, its limit and all of its requests, and writing the three files and the summary. Generated experiments go through the whole command, with fractional temperatures, rates and positions, and with every optional field. A second model of the instrument rehearses the text of each script, and checks the backgrounds, the heating, the time, where the rack is left and what was dropped. Every label, comment, cell and line of the summary has to agree with it.
 - Reading the log, following its ramps and moves, matching its labels, which measurement a count finishes, and that the background reused is the latest. Generated logs go through the same rehearsal, and are compared with a slow model.
 - Which work goes first within one priority, apart from the rule on heating above.
-- That the order is a quick one. It's found by a search, and may not be the quickest. Of 200 small plans, at least 190 get the quickest order, and none spends over 10% more on changes.
+- That the order is a quick one. It's found by a search, and may not be the quickest. Of 200 small plans, tried without `end` and with three values of it, at least 190 get the quickest order each time, and none spends over 10% more on changes. With `end`, the order is never slower than the one found for the same runs without it, with the ramp added.
 - That a crash, a failing disk or a second command never leaves a mixture of two plans.
 - That `--replace` refuses a folder with other files in it, and that a folder with the log in it is refused.
 
-A night of 300 measurements takes about half a second to plan. The time grows quickly with the number that fit: choosing 3,000 from 20,000 takes 10 to 20 seconds, and choosing 15,000 takes about three minutes. Reading a log of 20,000 counts takes under a second.
+A night of 300 measurements takes about half a second to plan. The time grows quickly with the number that fit: choosing 3,000 from 20,000 takes 10 to 20 seconds, and choosing 15,000 takes about three minutes. With `end`, planning takes up to twice as long. Reading a log of 20,000 counts takes under a second.
