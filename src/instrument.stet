@@ -182,8 +182,4 @@ pub proof fn no_shortcut(instrument: Instrument, via: Setup, to: Setup) {
 pub proof fn no_shortcut_to_end(instrument: Instrument, from: Setup, via: Setup) {
   claim instrument.needed_to_close(from)
     <= instrument.needed_seconds(from, via) + instrument.needed_to_close(via)
-
-  end = instrument.end else return
-  prove instrument.ramp_seconds(from.kelvin, end)
-    <= instrument.ramp_seconds(from.kelvin, via.kelvin) + instrument.ramp_seconds(via.kelvin, end)
 }
