@@ -91,6 +91,7 @@ test "every draft is safe, and polishing keeps it safe and never slows it" (
 }
 
 test "the order is no slower than the one with no end, with the ramp added" (wishes: List<Wish>) {
+  set_time_limit(120s)
   open_ended = each(small_instrument(), with_slow_detector())
   instrument = Instrument { ..open_ended, end: each(270, 300) }
   runs = with_backgrounds(wishes.map(wish => wish.measurement()), two_holders)
