@@ -93,33 +93,41 @@ The new runs are numbered from 004, and pairs.csv begins with the two finished m
 - **Heating.** Once a ramp in the log reaches a sample's `irreversible_from`, that sample is changed, and `start` may be that high. Its unfinished measurements below the hottest of those ramps and `start` are dropped as "already heated". If you put in an unheated portion, add a line such as `fresh lysozyme` there. Only later ramps count for it, and its finished work stays finished. So if the portion goes into a rack that's still hot, repeat the `ramp` line after `fresh`.
 
 ## What's proved, and what's tested
-These are proved of the planned runs, for every experiment, with or without a log:
-- Exactly one background is planned for each holder, temperature and setting at which a finished or planned measurement has none in the log that's long enough. No other is planned.
-- A background is taken in its empty holder's slot. It counts for that holder's `count`, or else for as long as the longest finished or planned measurement that shares it asks for.
-- No run heats a sample irreversibly before one of that sample's cooler, planned measurements.
-- The counts, ramps, settling and moves add up to no more than the time granted, with any closing ramp. Each ramp is rounded up to a whole second.
-- Every measurement in the expanded list is finished, planned or dropped, exactly once, and nothing else is measured.
-- No measurement is planned below a logged ramp that changed its sample since it was last fresh, or below `start` if there was such a ramp. Only such a measurement is dropped as already heated.
-- A measurement is set aside as too long just when it wouldn't fit alone with any closing ramp and its background, or without the background if one can be reused. No plan that keeps the rules above could have held it.
-- Of the rest, nothing is dropped while work of a lower priority is planned, and if there's any, some of it is planned unless a background is owed.
-- If a sample's cooler measurement is dropped for lack of time, only more important work or an owed background may heat that sample irreversibly. One that's set aside as too long has no such protection.
-- Work is only dropped for lack of time if adding the most important of it would overrun, in some order that goes from the coolest run to the hottest. That doesn't rule out a cleverer order in which it would fit, and now and then a few more measurements would have. The same goes for giving up because the owed backgrounds don't fit.
+The rules below are proved for every experiment, with or without a log, within these limits:
+- The proofs start from what was read from your file and found in your log, and end before anything is written out. So if a finished count, a background or a ramp in the log were overlooked, the proofs wouldn't notice.
+- They take your file's start temperature, rates and times to be true.
+- They don't show that the program always finishes without a crash.
 
-These are proved of the steps before and after planning:
-- Each item of `measure` expands to just its temperatures with just its settings, with its own count and priority.
-- In a file that's accepted, no sample to be measured is in an empty holder's slot, or starts at or above its `irreversible_from` unless the log has changed it. Any `end` is below every sample's `irreversible_from`.
-- A logged count is only used at its own temperature and setting, and only finishes a measurement that asks for no more seconds.
-- The number that's worked out for a new run is above every number in the log.
-- By the time that each run counts, the commands have brought the instrument to that run's temperature, positions and slot, and let it settle. Each has the time that it needs, and the rack never ramps to any other temperature before the last count. This is proved on a model of the instrument, src/instrument_model.stet, which takes the file's start temperature, rates and times to be true.
-- With `end`, the commands of every script that's saved leave the rack at that temperature, on the same model. There's a closing ramp just when the last run is at another temperature. It starts as that run ends, and the total that's worked out for the summary is the time at which it ends. That the script, the timetable and the summary each print that time is only tested.
-- For pairs.csv, a background is found for every finished or planned measurement. It's long enough, and has that measurement's temperature and setting. A new one has its holder too. For a reused one, that rests on matching its label, which is only tested.
-- The script, the pairing table, the timetable's rows and the summary above them are all made from that one plan.
+**Backgrounds**
+- Finished and planned measurements with the same holder, temperature and setting share a background. Exactly one is planned for them, unless one that's long enough was found in the log. No other is planned.
+- A planned background is taken in its empty holder's slot. It counts for that holder's `count`, or else for as long as the longest measurement that shares it asks for.
+- For pairs.csv, every finished or planned measurement gets a background that's long enough, at its temperature and setting. A planned background has its holder too. A reused one's holder is taken from its label, which is only tested.
 
-The proofs stop at text: they start from the values that the readers of the JSON and the log give, and end at the commands and rows before they're written out. They don't show that the program always finishes without a crash.
+**Heating**
+- No run heats a sample irreversibly before that sample's cooler, planned measurements are done.
+- Once a logged ramp has changed a sample, nothing is planned for it below that ramp or below `start`, until the log says that it's `fresh`. Nothing else is dropped as already heated.
+- If a sample's cooler measurement is dropped for lack of time, only more important work or an owed background may heat that sample irreversibly. A measurement that's too long even alone has no such protection.
+
+**Time, and what's dropped**
+- The counts, ramps, settling, moves and any closing ramp add up to no more than the time granted. Each ramp is rounded up to a whole second.
+- Each item of `measure` gives one measurement for each of its temperatures with each of its settings, with the item's count and priority. Each measurement is finished, planned or dropped, exactly once, and nothing else is measured.
+- A measurement is dropped as too long just when it wouldn't fit even alone, with any closing ramp, and its background unless that can be reused. No plan that keeps the rules above could have held it.
+- Nothing is dropped for lack of time while work of a lower priority is planned. If any measurement would fit alone and no background is owed, at least one is planned.
+- Work is only dropped for lack of time if adding the most important of it would overrun, in some order that goes from the coolest run to the hottest. That order may be a slow one, so this doesn't prove that the time is well used, and now and then a few more measurements would have fitted. The same goes for giving up because the owed backgrounds don't fit.
+
+**The script**
+- Before each count, the commands bring the instrument to that run's temperature, positions and slot, and let it settle. Each command has the time that it needs, and each run ramps only to its own temperature. This is proved on a model of the instrument, src/instrument_model.stet.
+- With `end`, every script that's saved leaves the rack at that temperature, on the same model. There's a closing ramp just when the last run is at another temperature. It starts as that run ends, and the plan's total is the time at which it ends. That the script, the timetable and the summary each print that time is only tested.
+- The script, the pairing table, the timetable's rows and the summary above them are all made from one plan.
+
+**The file and the log**
+- A file is refused if a sample to be measured is in an empty holder's slot, or starts at or above its `irreversible_from` when the log hasn't changed it. It's also refused if `end` is at or above any sample's `irreversible_from`.
+- A logged count only matches work at its own temperature and setting, and only finishes a measurement that asks for no more seconds.
+- Each new run's number is above every number in the log.
 
 These are only tested:
 - Reading the JSON, putting each sample together with its holder, its limit and all of its requests, and writing the three files and the summary. Generated experiments go through the whole command, with fractional temperatures, rates and positions, and with every optional field. A second model of the instrument rehearses the text of each script, and checks the backgrounds, the heating, the time, where the rack is left and what was dropped. Every label, comment, cell and line of the summary has to agree with it.
-- Reading the log, following its ramps and moves, matching its labels, which measurement a count finishes, and that the background reused is the latest. Generated logs go through the same rehearsal, and are compared with a slow model.
+- Reading the log, following its ramps and moves, and passing all that it shows on to the planner. That includes finding every finished measurement and every background by its label, which measurement a count finishes, and that the background reused is the latest. Generated logs go through the same rehearsal, and are compared with a slow model.
 - Which work goes first within one priority, apart from the rule on heating above.
 - That the order is a quick one. It's found by a search, and may not be the quickest. Of 200 small plans, tried without `end` and with three values of it, at least 190 get the quickest order each time, and none spends over 10% more on changes. With `end`, the order is never slower than the one found for the same runs without it, with the ramp added.
 - That a crash, a failing disk or a second command never leaves a mixture of two plans.
