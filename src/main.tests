@@ -58,6 +58,7 @@ test "an earlier plan is only replaced on request" with scenarios {
     expect saved("plan/script.txt") == before
     expect run_command("short.json plan --replace").exit_code == 0
     expect saved("plan/script.txt").count("\ncount ") == 2
+    expect run_command("night.json plan --replace --replace").exit_code == 0
   })
 }
 
@@ -423,6 +424,18 @@ test "a bad log, or one that leaves nothing to do, saves nothing" with scenarios
     )
     expect run_command("e.json plan --done gone.txt")
       == refusal(2, "gone.txt: no such file or folder")
+    expect read_file("plan/script.txt") is none
+  })
+}
+
+test "a second log is refused, even if it's the same one" with scenarios {
+  with_tool(() => {
+    write_file("e.json", gel_at("300, 320"))
+    write_file("one.txt", near_is_counted)
+    write_file("two.txt", near_is_paired.replace("count 1200 001_gel_300K_near\n", ""))
+    second = each("--done two.txt", "--done one.txt", "--done=two.txt")
+    expect run_command("e.json plan --done one.txt {second}")
+      == refusal(2, "--done was given twice (see --help)")
     expect read_file("plan/script.txt") is none
   })
 }
