@@ -19,6 +19,7 @@ None.
 13. The log is never changed.
 14. With `end`, every script that's saved leaves the rack at that temperature.
 15. The script, the timetable and the summary agree on when the closing ramp ends.
+16. Every log that I name is read whole, or refused.
 
 ## Other rules
 - Spare time isn't filled with less important work, even if hours are left idle. Only a measurement that's too long even alone is dropped without taking the less important ones with it.

@@ -150,7 +150,7 @@ fn run(options: Options) {
 }
 
 fn main() -> u8 {
-  options = cli.read<Options>("beamplan") catch e { return cli.report(e) }
+  options = cli.read<Options>("beamplan", reject_repeats: true) catch e { return cli.report(e) }
   run(options) catch failure {
     return io.report(failure.problem.exit_code, "beamplan: {system.unquoted_line(failure.message)}")
   }
