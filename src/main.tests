@@ -306,6 +306,8 @@ fn gel_file(granted: Str, requests: [Str], holder_count: Bool = true, start: Int
     """
 }
 
+const near_request = `{"kelvin": [300], "settings": ["near"], "count": "20m", "priority": 1}`
+
 const near_is_counted = """
   # Made by beamplan. The times assume that the rack starts at 295 K.
 
@@ -414,7 +416,7 @@ test "a short background, and a count in the wrong place, aren't used" with scen
 }
 
 test "a bad log, or one that leaves nothing to do, saves nothing" with scenarios {
-  file = gel_file("1h", [`{"kelvin": [300], "settings": ["near"], "count": "20m", "priority": 1}`])
+  file = gel_file("1h", [near_request])
   with_tool(() => {
     expect carry_on_from(file, near_is_paired)
       == refusal(1, "nothing is left to do: every measurement is finished, or ruled out by heating")
@@ -425,6 +427,46 @@ test "a bad log, or one that leaves nothing to do, saves nothing" with scenarios
     expect run_command("e.json plan --done gone.txt")
       == refusal(2, "gone.txt: no such file or folder")
     expect read_file("plan/script.txt") is none
+  })
+}
+
+test "a count that's later marked lost is made again" with scenarios {
+  request = `{"kelvin": [300, 350], "settings": ["near"], "count": "20m", "priority": 1}`
+  log = near_is_paired + "lost 1200 001_gel_300K_near\n"
+  with_tool(() => {
+    expect carry_on_from(gel_file("3h", [request]), log) == printed("""
+      Planned 2 of 2 measurements, with 1 background.
+      It takes 1:31:40 of the 3:00:00 granted: 0:50:00 counting, and 0:41:40 moving and settling.
+      Done already: 0 of 2. Backgrounds reused: 1. Backgrounds owed: 0. Counts not used: 0.
+      Run 4 heats the rack enough to change gel for good.
+      """)
+    expect not saved("plan/pairs.csv").contains("001_")
+  })
+}
+
+test "a background that's later marked lost is owed, whatever the line's seconds" with scenarios {
+  log = near_is_paired + "lost 45 002_empty-quartz_300K_near\n"
+  with_tool(() => {
+    expect carry_on_from(gel_file("3h", [near_request]), log) == printed("""
+      Planned 0 of 0 measurements, with 1 background.
+      It takes 0:21:20 of the 3:00:00 granted: 0:10:00 counting, and 0:11:20 moving and settling.
+      Done already: 1 of 1. Backgrounds reused: 0. Backgrounds owed: 1. Counts not used: 0.
+      """)
+    expect not saved("plan/pairs.csv").contains("002_")
+  })
+}
+
+test "a count that's repeated after it was marked lost is good" with scenarios {
+  log = near_is_counted + """
+    lost 1200 001_gel_300K_near
+    slot 3
+    count 1200 001_gel_300K_near
+    slot 1
+    count 600 002_empty-quartz_300K_near
+    """
+  with_tool(() => {
+    expect carry_on_from(gel_file("3h", [near_request]), log)
+      == refusal(1, "nothing is left to do: every measurement is finished, or ruled out by heating")
   })
 }
 
