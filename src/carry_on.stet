@@ -61,6 +61,17 @@ pub fn carry_on(experiment: Experiment, log: [Entry]) -> Experiment {
     }
   }
 
+  // Only the log's counts are kept as finished work or as backgrounds, and never a lost run.
+  claim if succeeds {
+    every done in result.history.finished { log.has(:count(done.count)) }
+  }
+
+  claim if succeeds {
+    every _, found in result.history.backgrounds {
+      every count in found { log.has(:count(count)) }
+    }
+  }
+
   // Backgrounds are chosen by `longest`, so it has to be true of just the finished work.
   claim if succeeds {
     every done in result.history.finished {

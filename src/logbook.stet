@@ -13,7 +13,18 @@ pub data Count { label: Label, seconds: Seconds, kelvin: Kelvin, setting: Size?,
 
 pub type Entry = ramp(Kelvin) | count(Count) | lost(Label) | fresh(sample: Name)
 
+spec fn cancels(later: Entry, earlier: Entry) -> Bool {
+  later is :lost(label) and earlier is :count(count) and count.label.text == label.text
+}
+
 pub fn parse(text: Str, experiment: Experiment) -> List<Entry> {
+  // Data that has since been marked lost is never passed on as a count.
+  claim if succeeds {
+    every later in 0..result.size {
+      every earlier in 0..later { not cancels(result[later], result[earlier]) }
+    }
+  }
+
   var reader = Reader { positions: List.filled(experiment.instrument.axes.size, none) }
   for index, line in text.lines() {
     (command, _) = line.cut('#')

@@ -42,9 +42,12 @@ pub fn match_counts(counts: [Count], experiment: Experiment) -> Matches {
   }
 
   claim every done in result.finished { done.count.seconds >= done.measurement.seconds }
-  claim every done in result.finished { was_made_at(done.count, done.measurement.conditions) }
+  claim every done in result.finished {
+    counts.has(done.count) and was_made_at(done.count, done.measurement.conditions)
+  }
+
   claim every conditions, found in result.backgrounds {
-    every count in found { was_made_at(count, conditions) }
+    every count in found { counts.has(count) and was_made_at(count, conditions) }
   }
 
   queues = measurement_queues(experiment)

@@ -4,8 +4,22 @@ import ./night { Night, Wanted, limit_of, sample_count, settings, temperatures, 
 
 pub type Outcome = exact | longer | shorter | lost | misplaced | too_cold
 
-// Each number picks a measurement that was asked for, a temperature or a sample.
-pub type Event = measured(u8, Outcome) | background(u8, Outcome) | ramp(u8) | fresh(u8)
+// Each number picks a measurement that was asked for, an earlier run, a temperature or a sample. A
+// run that's marked lost may then be repeated under the same label.
+pub type Event =
+  | measured(u8, Outcome)
+  | background(u8, Outcome)
+  | marked_lost(u8, repeat: Outcome?)
+  | ramp(u8)
+  | fresh(u8)
+
+// A run of an earlier script, for this work or for its background.
+data Attempt { number: Int, work: Wanted, is_background: Bool }
+
+fn Attempt.label(self) -> Text {
+  subject = if @is_background { "empty-h{@work.slot % 2}" } else { "s{@work.slot}" }
+  "{@number.zero_pad(3)}_{subject}_{@work.kelvin}K_{@work.setting}"
+}
 
 // A count that was made as its label says, for this work or for its background.
 pub data Logged { work: Wanted, label: Text, seconds: Int }
@@ -15,6 +29,7 @@ pub data Past {
   log: Text? = none,
   last_number: Int = 0,
   counted_labels: List<Text> = [],
+  measured: List<Logged> = [],
   finished: List<Logged> = [],
   backgrounds: List<Logged> = [],
   unfinished: List<Wanted>,
@@ -25,13 +40,20 @@ pub fn Past.without_log(night: Night) -> Past { Past { unfinished: night.wanted(
 
 pub fn Past.after(events: [Event], night: Night) -> Past {
   wanted = night.wanted()
-  var past = Past.without_log(night), log = ""
+  var past = Past.without_log(night), log = "", attempts = List<Attempt>()
   for index, event in events {
     number = index ^ 5  // The numbers differ, and aren't in order.
     match event {
       :measured(pick, outcome) | :background(pick, outcome) => {
         work = wanted[Int(pick) % wanted.size]
-        log += past.count(number, work, event is :background(_, _), outcome, night)
+        attempt = Attempt { number, work, is_background: event is :background(_, _) }
+        log += past.count(attempt, outcome, night)
+        attempts.push(attempt)
+      }
+      :marked_lost(pick, repeat) => if not attempts.is_empty() {
+        attempt = attempts[Int(pick) % attempts.size]
+        log += past.mark_lost(attempt.label())
+        if repeat is some(outcome) { log += past.count(attempt, outcome, night) }
       }
       :ramp(pick) => log += past.ramp(temperatures[Int(pick) % temperatures.size])
       :fresh(pick) => {
@@ -41,7 +63,16 @@ pub fn Past.after(events: [Event], night: Night) -> Past {
     }
   }
 
+  for logged in copy past.measured { past.finish(logged) }
   Past { ..past, log }
+}
+
+// From here on, it's as if that label had never been counted.
+fn Past.mark_lost(edit self, label: Str) -> Text {
+  @counted_labels.retain(counted => counted != label)
+  @measured.retain(logged => logged.label != label)
+  @backgrounds.retain(logged => logged.label != label)
+  "lost 7 {label}\n"
 }
 
 fn Past.ramp(edit self, kelvin: Str) -> Text {
@@ -50,23 +81,16 @@ fn Past.ramp(edit self, kelvin: Str) -> Text {
 }
 
 // Takes in one count, and returns its lines of the log.
-fn Past.count(
-  edit self,
-  number: Int,
-  work: Wanted,
-  is_background: Bool,
-  outcome: Outcome,
-  night: Night,
-) -> Text {
-  subject = if is_background { "empty-h{work.slot % 2}" } else { "s{work.slot}" }
-  label = "{number.zero_pad(3)}_{subject}_{work.kelvin}K_{work.setting}"
+fn Past.count(edit self, attempt: Attempt, outcome: Outcome, night: Night) -> Text {
+  Attempt { number, work, is_background } = attempt
+  label = attempt.label()
   asked = if is_background { needed_seconds([work], night) } else { work.seconds }
   seconds = asked + 600 * Int(outcome == :longer) - Int(outcome == :shorter)
   @last_number = max(@last_number, number)
   if outcome != :lost { @counted_labels.push(label) }
   if outcome is :exact | :longer | :shorter {
     logged = Logged { work, label, seconds }
-    if is_background { @backgrounds.push(logged) } else { @finish(logged) }
+    if is_background { @backgrounds.push(logged) } else { @measured.push(logged) }
   }
 
   (_, (detector, chopper)) = settings.first_where(setting => setting.0 == work.setting)
