@@ -20,6 +20,7 @@ None.
 14. With `end`, every script that's saved leaves the rack at that temperature.
 15. The script, the timetable and the summary agree on when the closing ramp ends.
 16. Every log that I name is read whole, or refused.
+17. pairs.csv never names data that I've since marked `lost`.
 
 ## Other rules
 - Spare time isn't filled with less important work, even if hours are left idle. Only a measurement that's too long even alone is dropped without taking the less important ones with it.
@@ -44,6 +45,6 @@ None.
 - In the log, the temperature and positions are those of the latest `ramp` and `move` lines. A count matches nothing until every axis has moved. Rates and `wait` lines aren't compared with the file.
 - Labels are alike when a sample called `empty-NAME` is asked for where holder NAME needs a background. Such a count in neither one's slot isn't used.
 - A label's number is all that comes before its first `_`, and is only digits. Two `count` lines may share a number if their labels differ.
-- A `lost` line may repeat a label, or come before any ramp.
+- A `lost` line may repeat a label, or come before any ramp, and so may the count that it cancels. It cancels only a label that's spelled the same, so `1_gel` isn't `001_gel`. One that cancels nothing is accepted.
 - The log's temperatures, rates, positions and times have the same ranges as the file's, and a slot or a label's number is below 2^63. A line with any other is malformed. Only the first mistake is reported.
 - A folder that holds the log is refused before planning, so that exits with 3 even if nothing is left to do. If LOG is a link in that folder to a file outside it, it can't be read, which exits with 2.

@@ -88,6 +88,7 @@ Keep your requests, and update `granted`, `start` and any `starts_at`. Here late
 The new runs are numbered from 004, and pairs.csv begins with the two finished measurements. After another trip, or another night, add that script's lines to the same log, since a second `--done` is refused. Keep the log outside the plan's folder, since a folder that holds it is refused.
 
 - **Finished work.** A count matches a run if its label after the number is that run's, and the log had reached that run's temperature and positions. It finishes one measurement that asks for no more seconds: the longest, then the most important, then the first in the file. The counts that are "not used" are those that pairs.csv doesn't name.
+- **Lost data.** You can also leave a `count` line as it is, and add a `lost` line with its label further down. That cancels the count, whatever its seconds, just as if you'd changed it to `lost`. This goes for backgrounds too. A count with that label after the `lost` line is a repeat, and is good. Two counts of one label with no `lost` for it between them are refused.
 - **Names.** You may move a sample to another slot. But **a sample in a different kind of holder needs a new name.** Labels don't name the holder, so its old counts would be paired with the new holder's backgrounds.
 - **Backgrounds.** The plan reuses the latest in the log that's long enough for all the finished and planned measurements that share it. If there's none, one is planned for them all. One that the finished work needs anyway is *owed*, and outranks every priority, even if it means heating a fresh sample.
 - **Heating.** Once a ramp in the log reaches a sample's `irreversible_from`, that sample is changed, and `start` may be that high. Its unfinished measurements below the hottest of those ramps and `start` are dropped as "already heated". If you put in an unheated portion, add a line such as `fresh lysozyme` there. Only later ramps count for it, and its finished work stays finished. So if the portion goes into a rack that's still hot, repeat the `ramp` line after `fresh`.
@@ -123,6 +124,7 @@ The rules below are proved for every experiment, with or without a log, within t
 **The file and the log**
 - A file is refused if a sample to be measured is in an empty holder's slot, or starts at or above its `irreversible_from` when the log hasn't changed it. It's also refused if `end` is at or above any sample's `irreversible_from`.
 - A logged count only matches work at its own temperature and setting, and only finishes a measurement that asks for no more seconds.
+- A count that's followed by a `lost` line for its label is never taken as finished work or as a background. Recognizing those lines in the log's text is only tested.
 - Each new run's number is above every number in the log.
 
 These are only tested:

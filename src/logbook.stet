@@ -11,6 +11,7 @@ pub data Label { text: Text, number: Int, name: Text }
 // the axes stood at one of the experiment's settings.
 pub data Count { label: Label, seconds: Seconds, kelvin: Kelvin, setting: Size?, slot: Slot? }
 
+// A count that a later line marks as lost is `lost` too.
 pub type Entry = ramp(Kelvin) | count(Count) | lost(Label) | fresh(sample: Name)
 
 spec fn cancels(later: Entry, earlier: Entry) -> Bool {
@@ -25,15 +26,35 @@ pub fn parse(text: Str, experiment: Experiment) -> List<Entry> {
     }
   }
 
+  lines = text.lines().map(line => line.cut('#').0.words().list())
+  last_lost = last_lost_lines(lines)
   var reader = Reader { positions: List.filled(experiment.instrument.axes.size, none) }
-  for index, line in text.lines() {
-    (command, _) = line.cut('#')
-    reader.read(command.words().list(), experiment) catch mistake {
+  for index, words in lines {
+    invariant every entry in reader.entries {
+      if entry is :count(count) and last_lost.get(count.label.text) is some(at) { at < index }
+    }
+
+    is_lost_later = words is ["count", _, label] and last_lost.get(label) is some(at) and at > index
+    reader.read(words, is_lost_later, experiment) catch mistake {
       fail Invalid { line_number: index + 1, message: mistake.message }
     }
   }
 
   reader.entries
+}
+
+// Returns the index of the last `lost` line for each label.
+fn last_lost_lines(lines: [List<Str>]) -> Map<Text, Size> {
+  claim every index, words in lines {
+    if words is ["lost", _, label] { result.get(label) is some(at) and at >= index }
+  }
+
+  var last = Map<Text, Size>()
+  for index, words in lines {
+    if words is ["lost", _, label] { last[label] = index }
+  }
+
+  last
 }
 
 pub fn counts(log: [Entry]) -> List<Count> {
@@ -60,11 +81,26 @@ data Reader {
   kelvin: Kelvin? = none,
   positions: List<Position?>,
   slot: Slot? = none,
-  counted_labels: Set<Text> = Set(),
+  counted_labels: Set<Text> = Set(),  // A `lost` line frees its label for a repeat.
   entries: List<Entry> = [],
 }
 
-fn Reader.read(edit self, words: [Str], experiment: Experiment) {
+spec fn is_entry_for(entry: Entry, words: [Str], is_lost_later: Bool) -> Bool {
+  match entry {
+    :count(count) => words is ["count", _, text] and text == count.label.text and not is_lost_later
+    :lost(label) =>
+      words is [command, _, text] and text == label.text and (command == "lost" or is_lost_later)
+    :ramp(_) | :fresh(_) => true
+  }
+}
+
+fn Reader.read(edit self, words: [Str], is_lost_later: Bool, experiment: Experiment) {
+  claim if succeeds and @entries != old @entries {
+    @entries.last() is some(entry)
+      and @entries == old @entries + [entry]
+      and is_entry_for(entry, words, is_lost_later)
+  }
+
   match words {
     [] => {}
     ["ramp", target, rate] => {
@@ -84,10 +120,12 @@ fn Reader.read(edit self, words: [Str], experiment: Experiment) {
       slot = number.parse_digits(10) else fail misfit(number, "a slot")
       @slot = slot
     }
-    ["count", seconds, label] => @count(read_seconds(seconds), read_label(label), experiment)
+    ["count", seconds, label] =>
+      @count(read_seconds(seconds), read_label(label), is_lost_later, experiment)
     ["lost", seconds, label] => {
       _ = read_seconds(seconds)
       @entries.push(:lost(read_label(label)))
+      _ = @counted_labels.swap_remove(label)
     }
     ["fresh", name] => {
       sample = experiment.samples.first_where(sample => sample.name == name)
@@ -98,17 +136,28 @@ fn Reader.read(edit self, words: [Str], experiment: Experiment) {
   }
 }
 
-fn Reader.count(edit self, seconds: Seconds, label: Label, experiment: Experiment) {
-  kelvin = @kelvin else fail Mistake { message: "this count comes before any ramp" }
+fn Reader.count(
+  edit self,
+  seconds: Seconds,
+  label: Label,
+  is_lost_later: Bool,
+  experiment: Experiment,
+) {
   if @counted_labels.has(label.text) {
     fail Mistake { message: "{label.text} is on an earlier count line too" }
   }
 
+  @counted_labels.add(label.text)
+  if is_lost_later {
+    @entries.push(:lost(label))
+    return
+  }
+
+  kelvin = @kelvin else fail Mistake { message: "this count comes before any ramp" }
   setting = experiment.instrument.settings.find_where(setting => {
     setting.positions.map(position => some(position)) == @positions
   })
 
-  @counted_labels.add(label.text)
   @entries.push(:count(Count { label, seconds, kelvin, setting, slot: @slot }))
 }
 

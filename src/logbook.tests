@@ -84,6 +84,24 @@ test "only the whole label of a count has to be unique" {
   expect complaint("lost 1 1_a\nramp 300 6\ncount 1 1_a\nlost 1 1_a\ncount 1 1_b") == "accepted"
 }
 
+test "a lost line cancels the counts above it, as if they'd been changed to lost" {
+  // The first count may even come before any ramp, since a lost line may.
+  opening = each("", "ramp 300 6\n")
+  rest = "ramp 310 6\ncount 1 1_b\nlost 9 1_a\ncount 2 1_a\n" + each("", "lost 2 1_a")
+  expect entries("{opening}count 1 1_a\n{rest}") == entries("{opening}lost 1 1_a\n{rest}")
+}
+
+test "a lost line cancels only its own label, and no repeat below it" {
+  log = "ramp 300 6\ncount 1 1_a\ncount 2 01_a\ncount 3 1_b\nlost 1 1_a\ncount 4 1_a"
+  expect counts(entries(log)).map(count => count.seconds) == [2, 3, 4]
+}
+
+test "two counts of one label are refused unless it's lost between them" {
+  log = each("count 1 1_a\nlost 1 1_b", "lost 1 1_a\ncount 1 1_a")
+  expect complaint("ramp 300 6\n{log}\ncount 1 1_a\n{each("", "lost 1 1_a")}")
+    == "4: 1_a is on an earlier count line too"
+}
+
 test "the highest number may be anywhere, and on a lost line" {
   expect highest_number(entries("ramp 300 6")) == 0
   expect highest_number(entries("ramp 300 6\n{each("count", "lost")} 1 1000_a\ncount 1 999_a"))
