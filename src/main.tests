@@ -392,6 +392,7 @@ test "a sample that has been hot loses its cool work, unless a fresh portion wen
       Planned 2 of 2 measurements, with 0 backgrounds.
       It takes 1:23:50 of the 3:00:00 granted: 0:40:00 counting, and 0:43:50 moving and settling.
       Done already: 0 of 2. Backgrounds reused: 2. Backgrounds owed: 0. Counts not used: 0.
+      The log ends at 350 K, but this plan starts from 295 K.
       Run 6 heats the rack enough to change gel for good.
       """)
     expect carry_on_from(gel_file("3h", [request], start: 350), refreshed)
@@ -467,6 +468,25 @@ test "a count that's repeated after it was marked lost is good" with scenarios {
   with_tool(() => {
     expect carry_on_from(gel_file("3h", [near_request]), log)
       == refusal(1, "nothing is left to do: every measurement is finished, or ruled out by heating")
+  })
+}
+
+test "the summary says when the log ends at another temperature than the start" with scenarios {
+  file = gel_file("3h", [near_request], start: 295)
+  summary = """
+    Planned 1 of 1 measurement, with 1 background.
+    It takes 0:44:10 of the 3:00:00 granted: 0:30:00 counting, and 0:14:10 moving and settling.
+    Done already: 0 of 1. Backgrounds reused: 0. Backgrounds owed: 0. Counts not used: 0.
+    """
+  with_tool(() => {
+    for kelvin in ["330", "294.5"] {
+      expect carry_on_from(file, "ramp 295 1\nramp {kelvin} 2\n")
+        == printed("{summary}\nThe log ends at {kelvin} K, but this plan starts from 295 K.")
+    }
+
+    for log in ["slot 3\n", "ramp 330 2\nramp 295.0 1\n"] {
+      expect carry_on_from(file, log) == printed(summary)
+    }
   })
 }
 

@@ -81,6 +81,7 @@ test "work that earlier heating ruled out is listed first, and the plan may rule
     Planned 1 of 6 measurements, with 1 background.
     It takes 0:28:14 of the 0:35:00 granted: 0:20:00 counting, and 0:08:14 moving and settling.
     Done already: 0 of 6. Backgrounds reused: 0. Backgrounds owed: 0. Counts not used: 0.
+    The log ends at 325 K, but this plan starts from 300 K.
     Dropped 2 that earlier heating ruled out.
     Dropped 1 that wouldn't fit even alone.
     Dropped 2 for lack of time, from priority 4 down.
