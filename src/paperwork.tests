@@ -91,9 +91,15 @@ fn history_lines(night: Night, past: Past, counts: [Count]) -> Text {
     rows.all(row => row.0.label != label and row.1.label != label)
   })
 
-  done = "Done already: {past.finished.size.with_commas()} of {night.wanted().size.with_commas()}. "
-    + "Backgrounds reused: {reused}. Backgrounds owed: {past.owed(night).size}. "
-    + "Counts not used: {unused.with_commas()}.\n"
+  var done =
+    "Done already: {past.finished.size.with_commas()} of {night.wanted().size.with_commas()}. "
+      + "Backgrounds reused: {reused}. Backgrounds owed: {past.owed(night).size}. "
+      + "Counts not used: {unused.with_commas()}.\n"
+  start = night.start_kelvin()
+  if past.last_ramp is some(kelvin) and kelvin != start {
+    done += "The log ends at {kelvin} K, but this plan starts from {start} K.\n"
+  }
+
   if past.ruled_out().is_empty() { return done }
   done + "Dropped {past.ruled_out().size.with_commas()} that earlier heating ruled out.\n"
 }

@@ -28,6 +28,7 @@ pub data Logged { work: Wanted, label: Text, seconds: Int }
 pub data Past {
   log: Text? = none,
   last_number: Int = 0,
+  last_ramp: Text? = none,
   counted_labels: List<Text> = [],
   measured: List<Logged> = [],
   finished: List<Logged> = [],
@@ -76,6 +77,7 @@ fn Past.mark_lost(edit self, label: Str) -> Text {
 }
 
 fn Past.ramp(edit self, kelvin: Str) -> Text {
+  @last_ramp = kelvin
   for edit hottest in @hottest { hottest = max(hottest, thousandths(kelvin)) }
   "ramp {kelvin} 1\nwait 5\n"
 }
