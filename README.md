@@ -87,11 +87,12 @@ Keep your requests, and update `granted`, `start` and any `starts_at`. Here late
 
 The new runs are numbered from 004, and pairs.csv begins with the two finished measurements. After another trip, or another night, add that script's lines to the same log, since a second `--done` is refused. Keep the log outside the plan's folder, since a folder that holds it is refused.
 
+- **The start.** The plan always begins from `start`, since the rack may have cooled. If the log's last ramp is to another temperature, hotter or cooler, the summary says so after "Done already", as in `The log ends at 330 K, but this plan starts from 295 K.` Check `start` then. If it's wrong, so is the first ramp's time, and the night may overrun. A log with no ramp gives no such line.
 - **Finished work.** A count matches a run if its label after the number is that run's, and the log had reached that run's temperature and positions. It finishes one measurement that asks for no more seconds: the longest, then the most important, then the first in the file. The counts that are "not used" are those that pairs.csv doesn't name.
 - **Lost data.** You can also leave a `count` line as it is, and add a `lost` line with its label further down. That cancels the count, whatever its seconds, just as if you'd changed it to `lost`. This goes for backgrounds too. A count with that label after the `lost` line is a repeat, and is good. Two counts of one label with no `lost` for it between them are refused.
 - **Names.** You may move a sample to another slot. But **a sample in a different kind of holder needs a new name.** Labels don't name the holder, so its old counts would be paired with the new holder's backgrounds.
 - **Backgrounds.** The plan reuses the latest in the log that's long enough for all the finished and planned measurements that share it. If there's none, one is planned for them all. One that the finished work needs anyway is *owed*, and outranks every priority, even if it means heating a fresh sample.
-- **Heating.** Once a ramp in the log reaches a sample's `irreversible_from`, that sample is changed, and `start` may be that high. Its unfinished measurements below the hottest of those ramps and `start` are dropped as "already heated". If you put in an unheated portion, add a line such as `fresh lysozyme` there. Only later ramps count for it, and its finished work stays finished. So if the portion goes into a rack that's still hot, repeat the `ramp` line after `fresh`.
+- **Heating.** Once a ramp in the log reaches a sample's `irreversible_from`, that sample is changed, and `start` may be that high. Its unfinished measurements below the hottest of those ramps and `start` are dropped as "already heated". If you put in an unheated portion, add a line such as `fresh lysozyme` there. Only later ramps count for it, and its finished work stays finished. So if the portion goes into a rack that's still hot, repeat the `ramp` line after `fresh`. **Heating done outside the scripts is only remembered if you add a `ramp` line for it to the log.** A hot `start` counts for that one plan.
 
 ## What's proved, and what's tested
 The rules below are proved for every experiment, with or without a log, within these limits:

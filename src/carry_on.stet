@@ -118,6 +118,7 @@ pub fn carry_on(experiment: Experiment, log: [Entry]) -> Experiment {
     history: History {
       count_lines: counts.size,
       last_number: logbook.highest_number(log),
+      last_ramp: logbook.ramps(log).last(),
       finished: matches.finished,
       longest: longest_seconds(matches.finished.map(done => :measurement(done.measurement)), Map()),
       backgrounds: matches.backgrounds,
@@ -169,7 +170,6 @@ fn hottest_heating(log: [Entry], sample: Sample) -> Kelvin? {
 
   limit = try sample.irreversible_from
   since = log.find_last_where(entry => entry is :fresh(name) and name == sample.name) else 0
-  ramps = log[since..].filter_map(entry => if entry is :ramp(kelvin) { kelvin } else { none })
-  hottest = try ramps.max()
+  hottest = try logbook.ramps(log[since..]).max()
   if hottest >= limit { hottest } else { none }
 }

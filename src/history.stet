@@ -9,6 +9,7 @@ pub data Finished { measurement: Measurement, count: Count }
 pub data History {
   count_lines: Size? = none,  // This is none if there's no log.
   last_number: Int = 0,
+  last_ramp: Kelvin? = none,
   finished: List<Finished> = [],
   longest: Map<Conditions, Seconds> = Map(),  // The most that any finished work asked for.
   backgrounds: Map<Conditions, List<Count>> = Map(),

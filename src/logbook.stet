@@ -61,6 +61,11 @@ pub fn counts(log: [Entry]) -> List<Count> {
   log.filter_map(entry => if entry is :count(count) { count } else { none })
 }
 
+// Returns the temperature that each ramp went to.
+pub fn ramps(log: [Entry]) -> List<Kelvin> {
+  log.filter_map(entry => if entry is :ramp(kelvin) { kelvin } else { none })
+}
+
 // Returns 0 if there are no runs.
 pub fn highest_number(log: [Entry]) -> Int {
   claim every entry in log {

@@ -142,6 +142,12 @@ fn history_lines(plan: Plan, experiment: Experiment) -> Text? {
   var text = "Done already: {finished.with_commas()} of {asked.with_commas()}. "
   text += "Backgrounds reused: {reused.with_commas()}. Backgrounds owed: {owed.with_commas()}. "
   text += "Counts not used: {(count_lines - finished - reused).with_commas()}.\n"
+  start = experiment.instrument.start
+  if history.last_ramp is some(kelvin) and kelvin != start {
+    text += "The log ends at {number_text(kelvin)} K, "
+    text += "but this plan starts from {number_text(start)} K.\n"
+  }
+
   if ruled_out > 0 {
     text += "Dropped {ruled_out.with_commas()} that earlier heating ruled out.\n"
   }
