@@ -490,6 +490,20 @@ test "the summary says when the log ends at another temperature than the start" 
   })
 }
 
+test "a bare CR ends a line of the log" with scenarios {
+  request = `{"kelvin": [300, 320], "settings": ["near"], "count": "20m", "priority": 1}`
+  file = gel_file("3h", [request])
+  with_tool(() => {
+    expect carry_on_from(file, near_is_paired.replace("\n", "\r")) == printed("""
+      Planned 1 of 1 measurement, with 1 background.
+      It takes 0:51:40 of the 3:00:00 granted: 0:30:00 counting, and 0:21:40 moving and settling.
+      Done already: 1 of 2. Backgrounds reused: 1. Backgrounds owed: 0. Counts not used: 0.
+      """)
+    mixed = "# first night\rramp 300 2\r\nwait 300\nmove detector 2\rslot three\r"
+    expect carry_on_from(file, mixed) == refusal(2, "done.txt: line 5: `three` isn't a slot")
+  })
+}
+
 test "a second log is refused, even if it's the same one" with scenarios {
   with_tool(() => {
     write_file("e.json", gel_at("300, 320"))
