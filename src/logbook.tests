@@ -46,6 +46,33 @@ test "the first mistake is refused, with its line" {
     == "2: `gel_300K_near` isn't a label that begins with a run's number"
 }
 
+type Ending = lf | crlf | cr
+type Line = blank | comment | ramp | commented_ramp
+
+test "every line is read and counted, however each one ends" (lines: List<(Line, Ending)>) {
+  var log = "", ramp_count = 0
+  for (line, ending) in lines {
+    log += match line {
+      // An LF straight after a CR would make one ending of the two.
+      :blank => if log.ends_with("\r") and ending == :lf { " " } else { "" }
+      :comment => "# ramp 300 6"
+      :ramp => "ramp 300 6"
+      :commented_ramp => "ramp 300 6  # by hand"
+    }
+
+    log += match ending {
+      :lf => "\n"
+      :crlf => "\r\n"
+      :cr => "\r"
+    }
+
+    if line is :ramp | :commented_ramp { ramp_count += 1 }
+  }
+
+  expect entries(log) == List.filled(ramp_count, Entry.ramp(300))
+  expect complaint(log + "slot x") == "{lines.size + 1}: `x` isn't a slot"
+}
+
 test "a malformed line is refused" {
   lines = [
     "stop",
