@@ -85,7 +85,7 @@ Keep your requests, and update `granted`, `start` and any `starts_at`. Here late
     Dropped 1 for lack of time, from priority 3 down.
     Run 18 heats the rack enough to change lysozyme for good.
 
-The new runs are numbered from 004, and pairs.csv begins with the two finished measurements. After another trip, or another night, add that script's lines to the same log, since a second `--done` is refused. Keep the log outside the plan's folder, since a folder that holds it is refused.
+The new runs are numbered from 004, and pairs.csv begins with the two finished measurements. After another trip, or another night, add that script's lines to the same log, since a second `--done` is refused. Keep the log outside the plan's folder, since a folder that holds it is refused. Its lines may end in LF, CRLF or a bare CR, in any mixture.
 
 - **The start.** The plan always begins from `start`, since the rack may have cooled. If the log's last ramp is to another temperature, hotter or cooler, the summary says so after "Done already", as in `The log ends at 330 K, but this plan starts from 295 K.` Check `start` then. If it's wrong, so is the first ramp's time, and the night may overrun. A log with no ramp gives no such line.
 - **Finished work.** A count matches a run if its label after the number is that run's, and the log had reached that run's temperature and positions. It finishes one measurement that asks for no more seconds: the longest, then the most important, then the first in the file. The counts that are "not used" are those that pairs.csv doesn't name.

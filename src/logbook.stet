@@ -26,7 +26,8 @@ pub fn parse(text: Str, experiment: Experiment) -> List<Entry> {
     }
   }
 
-  lines = text.lines().map(line => line.cut('#').0.words().list())
+  with_lf = text.replace("\r\n", "\n").replace("\r", "\n")
+  lines = with_lf.lines().map(line => line.cut('#').0.words().list())
   last_lost = last_lost_lines(lines)
   var reader = Reader { positions: List.filled(experiment.instrument.axes.size, none) }
   for index, words in lines {
