@@ -78,7 +78,7 @@ spec fn Instrument.axis_seconds(self, from: Setup?, to: Setup, count: Int) -> In
   @axis_seconds(from, to, count - 1) + if stays { 0 } else { @axes[count - 1].move_seconds }
 }
 
-spec fn Instrument.position(self, setup: Setup, axis: Int) -> Position? {
+pub spec fn Instrument.position(self, setup: Setup, axis: Int) -> Position? {
   (try @settings.get(setup.setting)).positions.get(axis)
 }
 

@@ -2,6 +2,7 @@
 // several orders are drafted, polished and timed.
 import ./heating { ceiling, coolest_first, is_safe, nothing_is_spoiled }
 import ./instrument { Instrument, Setup }
+import ./loops { loops_need }
 import ./polish { polish }
 import ./runs { Run }
 import ./timeline { time_in_all, total_seconds }
@@ -16,6 +17,7 @@ pub fn arrange(runs: [Run], instrument: Instrument) -> List<Run> {
   claim is_permutation(result, runs)
   claim nothing_is_spoiled(result)
   claim time_in_all(result, instrument) <= time_in_all(coolest_first(runs), instrument)
+  claim loops_need(time_in_all(result, instrument), runs, instrument)
 
   var best = coolest_first(runs)
   for grouping in Grouping.all {

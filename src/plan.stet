@@ -4,6 +4,7 @@ part proofs/plan
 import ./experiment { Conditions, Experiment, Measurement }
 import ./heating { coolest_first, is_coolest_first, nothing_is_spoiled, spoils }
 import ./instrument { Setup }
+import ./loops { loops_need }
 import ./order { arrange }
 import ./runs {
   Run, background_count, background_for, can_reuse, backgrounds_suit, is_owed, is_paired,
@@ -30,6 +31,11 @@ pub spec fn is_sound(runs: [Run], experiment: Experiment) -> Bool {
     and time_in_all(runs, experiment.instrument) <= experiment.granted_seconds
 }
 
+// No nested loops over the same runs are quicker.
+spec fn matches_loops(runs: [Run], experiment: Experiment) -> Bool {
+  loops_need(time_in_all(runs, experiment.instrument), runs, experiment.instrument)
+}
+
 // The runs measure just these, each as often as it's listed.
 spec fn measures(runs: [Run], measurements: [Measurement]) -> Bool {
   every wanted: Measurement {
@@ -38,11 +44,13 @@ spec fn measures(runs: [Run], measurements: [Measurement]) -> Bool {
 }
 
 // These have just the backgrounds that they need, and take too long when they go from the coolest
-// to the hottest. That's the plain order, and a search may have missed a quicker one.
+// to the hottest, and in any nested loops. Those are the plain orders, and a search may have missed
+// a quicker one.
 spec fn overruns(runs: [Run], experiment: Experiment) -> Bool {
   has_its_backgrounds(runs, experiment)
     and is_coolest_first(runs)
     and time_in_all(runs, experiment.instrument) > experiment.granted_seconds
+    and loops_need(experiment.granted_seconds + 1, runs, experiment.instrument)
 }
 
 // The time to set up for this measurement, count it and make the closing ramp, and also to put its
@@ -74,6 +82,7 @@ pub fn make(experiment: Experiment) -> Plan {
   // It only gives up if the owed backgrounds overrun with no measurement at all.
   claim if fails { are_too_many([], experiment) }
   claim if succeeds { is_sound(result.runs, experiment) }
+  claim if succeeds { matches_loops(result.runs, experiment) }
 
   // Whatever was asked for is measured or dropped, and nothing else is.
   claim if succeeds {
@@ -219,6 +228,8 @@ fn fit_most(measurements: [Measurement], experiment: Experiment) -> (Size, List<
     is_sound(result.1, experiment) and measures(result.1, measurements[..result.0])
   }
 
+  claim if succeeds { matches_loops(result.1, experiment) }
+
   // It only stops where one more wouldn't fit.
   claim if succeeds and result.0 < measurements.size {
     fit(measurements[..result.0 + 1], experiment) is none
@@ -247,6 +258,7 @@ fn fit_most(measurements: [Measurement], experiment: Experiment) -> (Size, List<
 // out afresh each time, so trimming can't separate one from its measurements.
 fn fit(measurements: [Measurement], experiment: Experiment) -> List<Run>? {
   claim if result is some(runs) { is_sound(runs, experiment) and measures(runs, measurements) }
+  claim if result is some(runs) { matches_loops(runs, experiment) }
   claim if result is none { are_too_many(measurements, experiment) }
 
   unordered = with_backgrounds(measurements, experiment.holders, experiment.history)
