@@ -21,11 +21,13 @@ None.
 15. The script, the timetable and the summary agree on when the closing ramp ends.
 16. Every log that I name is read whole, or refused.
 17. pairs.csv never names data that I've since marked `lost`.
+18. With up to three axes, no plan is slower than plain nested loops over the same runs, and trimming never stops where they'd fit the next measurement.
 
 ## Other rules
 - Spare time isn't filled with less important work, even if hours are left idle. Only a measurement that's too long even alone is dropped without taking the less important ones with it.
 - Within a priority, measurements at or above the `irreversible_from` of any sample that's to be measured are dropped first, hottest first. After those, the last in the file goes first. A request lists all its settings at one temperature before the next. A sample isn't to be measured if all its work is finished or ruled out by heating.
 - Trimming stops at a number of measurements that fits, where one more didn't in the best order that was found. It doesn't try every higher number.
+- Every axis in the file counts toward the limit of three, even one that never moves.
 - A combination that's asked for twice is measured twice, with one background.
 - A background may come before or after its measurements, and isn't always next to them.
 - The first run is charged for settling and for every move, even if the instrument is already there.

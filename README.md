@@ -50,6 +50,11 @@ Each command finishes before the next begins, and `#` starts a comment. The firs
 | `slot 3` | Puts a slot in the beam |
 | `count 1200 001_lysozyme_283K_low-q` | Counts for 1200 seconds, and saves the data under that label |
 
+## The order
+The order of the runs is found by a search, and may not be the quickest that there is. But **with up to three axes**, no plan is slower than *plain nested loops* over the same runs, or drops the next measurement in line if they'd fit it. Those are the runs, backgrounds included, sorted upward by temperature, slot number and each axis's position, in any one nesting that keeps the rules on heating. That holds with `end` and `--done` too.
+
+With four axes or more, the loops aren't tried, and a plan of hundreds of runs may drop dozens that would have fitted. So leave out of the file any axis that you don't need the script to set.
+
 ## Leaving the rack at a temperature
 Without `end`, the script stops at its last count, however hot that is. Add `"end": 295` to the example's `temperature`, and its script finishes with:
 
@@ -115,7 +120,8 @@ The rules below are proved for every experiment, with or without a log, within t
 - Each item of `measure` gives one measurement for each of its temperatures with each of its settings, with the item's count and priority. Each measurement is finished, planned or dropped, exactly once, and nothing else is measured.
 - A measurement is dropped as too long just when it wouldn't fit even alone, with any closing ramp, and its background unless that can be reused. No plan that keeps the rules above could have held it.
 - Nothing is dropped for lack of time while work of a lower priority is planned. If any measurement would fit alone and no background is owed, at least one is planned.
-- Work is only dropped for lack of time if adding the most important of it would overrun, in some order that goes from the coolest run to the hottest. That order may be a slow one, so this doesn't prove that the time is well used, and now and then a few more measurements would have fitted. The same goes for giving up because the owed backgrounds don't fit.
+- Work is only dropped for lack of time if adding the most important of it would overrun, in some order that goes from the coolest run to the hottest and, with up to three axes, in all plain nested loops. A cleverer order might still have fitted more. The same goes for giving up because the owed backgrounds don't fit.
+- With up to three axes, no plain nested loops over a plan's runs are quicker than the plan, counting any closing ramp.
 
 **The script**
 - Before each count, the commands bring the instrument to that run's temperature, positions and slot, and let it settle. Each command has the time that it needs, and each run ramps only to its own temperature. This is proved on a model of the instrument, src/instrument_model.stet.
@@ -132,7 +138,7 @@ These are only tested:
 - Reading the JSON, putting each sample together with its holder, its limit and all of its requests, and writing the three files and the summary. Generated experiments go through the whole command, with fractional temperatures, rates and positions, and with every optional field. A second model of the instrument rehearses the text of each script, and checks the backgrounds, the heating, the time, where the rack is left and what was dropped. Every label, comment, cell and line of the summary has to agree with it.
 - Reading the log, following its ramps and moves, and passing all that it shows on to the planner. That includes finding every finished measurement and every background by its label, which measurement a count finishes, and that the background reused is the latest. Generated logs go through the same rehearsal, and are compared with a slow model.
 - Which work goes first within one priority, apart from the rule on heating above.
-- That the order is a quick one. It's found by a search, and may not be the quickest. Of 200 small plans, tried without `end` and with three values of it, at least 190 get the quickest order each time, and none spends over 10% more on changes. With `end`, the order is never slower than the one found for the same runs without it, with the ramp added.
+- That the order is a quick one, beyond matching the loops. A full rack of 800 measurements goes through the built program. Of 200 small plans, tried without `end` and with three values of it, at least 190 get the quickest order each time, and none spends over 10% more on changes. With `end`, the order is never slower than the one found for the same runs without it, with the ramp added.
 - That a crash, a failing disk or a second command never leaves a mixture of two plans.
 - That `--replace` refuses a folder with other files in it, and that a folder with the log in it is refused.
 

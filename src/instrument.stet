@@ -183,3 +183,31 @@ pub proof fn no_shortcut_to_end(instrument: Instrument, from: Setup, via: Setup)
   claim instrument.needed_to_close(from)
     <= instrument.needed_seconds(from, via) + instrument.needed_to_close(via)
 }
+
+pub spec fn Instrument.are_alike(self, one: Setup, other: Setup) -> Bool {
+  one.kelvin == other.kelvin
+    and one.slot == other.slot
+    and every axis in 0..@axes.size { @position(one, axis) == @position(other, axis) }
+}
+
+// A change's time depends on the positions, and not on which settings have them.
+pub proof fn same_changes(
+  instrument: Instrument,
+  from: Setup?,
+  to: Setup,
+  other_from: Setup?,
+  other_to: Setup,
+) {
+  require instrument.are_alike(to, other_to)
+  require if from is some(one) and other_from is some(other) {
+    instrument.are_alike(one, other)
+  } else {
+    from == other_from
+  }
+
+  claim instrument.needed_seconds(from, to) == instrument.needed_seconds(other_from, other_to)
+
+  prove every count in 0..=instrument.axes.size {
+    instrument.axis_seconds(from, to, count) == instrument.axis_seconds(other_from, other_to, count)
+  }
+}

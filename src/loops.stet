@@ -1,9 +1,14 @@
 // Plain nested loops: the runs sorted upward by temperature, slot number and each axis's position,
 // in some nesting. A scientist could write these by hand, so no plan should do worse.
-import ./heating { nothing_is_spoiled }
-import ./instrument { Instrument, Setup }
+part proofs/loops
+
+import ./heating { is_safe, nothing_is_spoiled, spoils }
+import ./instrument { Instrument, Setup, same_changes }
 import ./runs { Run }
-import ./timeline { time_in_all }
+import ./timeline { time_after, time_in_all, total_seconds }
+
+// Three axes have 120 nestings, and a fourth would make that 720.
+pub const max_axes = 3
 
 // What one of the loops runs through.
 type Variable = temperature | slot | axis(Size)
@@ -47,5 +52,78 @@ pub spec fn loops_need(seconds: Int, runs: [Run], instrument: Instrument) -> Boo
         time_in_all(looped, instrument) >= seconds
       }
     }
+  }
+}
+
+// Returns the quickest loops that spoil no sample.
+pub fn quickest_loops(runs: [Run], instrument: Instrument) -> List<Run> {
+  claim is_permutation(result, runs) and nothing_is_spoiled(result)
+  claim loops_need(time_in_all(result, instrument), runs, instrument)
+
+  // With temperature outermost, the rack only warms, which is always safe.
+  var best = nest(runs, variables(instrument), instrument)
+  proof warming_loops(best, variables(instrument), instrument)
+  choices = nestings(variables(instrument))
+  for at, nesting in choices {
+    invariant is_permutation(best, runs) and nothing_is_spoiled(best)
+    invariant every tried in choices[..at] {
+      nesting_needs(time_in_all(best, instrument), runs, tried, instrument)
+    }
+
+    order = nest(runs, nesting, instrument)
+    proof ties_make_no_difference(order, runs, nesting, instrument)
+    is_quicker = total_seconds(order, instrument) < total_seconds(best, instrument)
+    if is_quicker and is_safe(order) { best = order }
+  }
+
+  best
+}
+
+// Returns the variables in every order.
+fn nestings(variables: [Variable]) -> List<List<Variable>> {
+  claim every nesting: List<Variable> { result.has(nesting) == is_permutation(nesting, variables) }
+
+  if variables.is_empty() { return [[]] }
+  var found = List<List<Variable>>()
+  for at, outermost in variables {
+    invariant every nesting: List<Variable> {
+      found.has(nesting) == (is_permutation(nesting, variables) and variables[..at].has(nesting[0]))
+    }
+
+    others = variables[..at] + variables[at + 1..]
+    inner = nestings(others)
+    group = inner.map(nesting => [outermost] + nesting)
+    prove every nesting: List<Variable> {
+      group.has(nesting) == (is_permutation(nesting, variables) and nesting[0] == outermost)
+    } by {
+      split_off_outermost(nesting, variables, at)
+    }
+
+    found.append(group)
+  }
+
+  found
+}
+
+fn nest(runs: [Run], nesting: [Variable], instrument: Instrument) -> List<Run> {
+  claim is_permutation(result, runs)
+  claim follows(result, nesting, instrument)
+
+  runs.sorted_by(run => sort_key(nesting, run, instrument))
+}
+
+fn sort_key(nesting: [Variable], run: Run, instrument: Instrument) -> List<Int> {
+  claim result == place_in(nesting, run, instrument)
+
+  nesting.map(variable => variable.value(run.setup(), instrument))
+}
+
+fn Variable.value(self, setup: Setup, instrument: Instrument) -> Int {
+  claim result == value_at(setup, self, instrument)
+
+  match self {
+    :temperature => setup.kelvin.units
+    :slot => setup.slot
+    :axis(axis) => instrument.settings[setup.setting].positions[axis].units
   }
 }

@@ -1,8 +1,8 @@
 // Chooses the order of the runs. Which changes are the slow ones depends on the instrument, so
-// several orders are drafted, polished and timed.
+// several orders are drafted, polished and timed, along with the quickest nested loops.
 import ./heating { ceiling, coolest_first, is_safe, nothing_is_spoiled }
 import ./instrument { Instrument, Setup }
-import ./loops { loops_need }
+import ./loops { loops_need, max_axes, quickest_loops }
 import ./polish { polish }
 import ./runs { Run }
 import ./timeline { time_in_all, total_seconds }
@@ -17,7 +17,21 @@ pub fn arrange(runs: [Run], instrument: Instrument) -> List<Run> {
   claim is_permutation(result, runs)
   claim nothing_is_spoiled(result)
   claim time_in_all(result, instrument) <= time_in_all(coolest_first(runs), instrument)
+  claim time_in_all(result, instrument)
+    <= time_in_all(search_from_drafts(runs, instrument), instrument)
   claim loops_need(time_in_all(result, instrument), runs, instrument)
+
+  // The two searches are kept apart, so that neither can lead the other to a slower order.
+  drafted = search_from_drafts(runs, instrument)
+  if instrument.axes.size > max_axes { return drafted }
+  looped = search_from_loops(runs, instrument)
+  is_quicker = total_seconds(looped, instrument) < total_seconds(drafted, instrument)
+  if is_quicker { looped } else { drafted }
+}
+
+fn search_from_drafts(runs: [Run], instrument: Instrument) -> List<Run> {
+  claim is_permutation(result, runs) and nothing_is_spoiled(result)
+  claim time_in_all(result, instrument) <= time_in_all(coolest_first(runs), instrument)
 
   var best = coolest_first(runs)
   for grouping in Grouping.all {
@@ -26,13 +40,28 @@ pub fn arrange(runs: [Run], instrument: Instrument) -> List<Run> {
     }
   }
 
-  // The search mustn't do worse than planning with no end, and adding the ramp by hand.
   if instrument.end is not none {
-    consider(arrange(runs, Instrument { ..copy instrument, end: none }), edit best, instrument)
+    consider(search_from_drafts(runs, without_end(instrument)), edit best, instrument)
   }
 
   best
 }
+
+fn search_from_loops(runs: [Run], instrument: Instrument) -> List<Run> {
+  claim is_permutation(result, runs) and nothing_is_spoiled(result)
+  claim loops_need(time_in_all(result, instrument), runs, instrument)
+
+  var best = quickest_loops(runs, instrument)
+  consider(copy best, edit best, instrument)
+  if instrument.end is not none {
+    consider(search_from_loops(runs, without_end(instrument)), edit best, instrument)
+  }
+
+  best
+}
+
+// A search mustn't do worse than planning with no end, and adding the ramp by hand.
+fn without_end(instrument: Instrument) -> Instrument { Instrument { ..copy instrument, end: none } }
 
 // Polishes the candidate, and makes it the best if it's then safe and quicker.
 fn consider(take candidate: List<Run>, edit best: List<Run>, instrument: Instrument) {

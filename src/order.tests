@@ -1,7 +1,7 @@
 import random
 import ./experiment { Measurement }
 import ./fixtures { Wish, measure, small_instrument, two_holders }
-import ./instrument { Axis }
+import ./instrument { Axis, Setting }
 import ./runs { with_backgrounds }
 import ./units { Kelvin }
 
@@ -56,6 +56,20 @@ test "a slow detector moves again to keep irreversible heating last" {
   order = arrange(grid(irreversible_from: 310), with_slow_detector())
   expect visits(order, setup => setup.setting).size == 3
   expect is_safe(order)
+}
+
+test "many axes are too many to nest, and the slowest still moves once" {
+  slow = with_slow_detector()
+  instrument = Instrument {
+    ..slow,
+    axes: slow.axes + List.filled_by(10, at => Axis { name: "a{at}", move_seconds: 1 }),
+    settings: slow.settings.map(setting => Setting {
+      ..setting,
+      positions: setting.positions + List.filled(10, setting.positions[0]),
+    }),
+  }
+
+  expect visits(arrange(grid(), instrument), setup => setup.setting).size == 2
 }
 
 test "from a hot start, the order cools" {
