@@ -53,7 +53,7 @@ Each command finishes before the next begins, and `#` starts a comment. The firs
 ## The order
 The order of the runs is found by a search, and may not be the quickest that there is. But **with up to three axes**, no plan is slower than *plain nested loops* over the same runs, or drops the next measurement in line if they'd fit it. Those are the runs, backgrounds included, sorted upward by temperature, slot number and each axis's position, in any one nesting that keeps the rules on heating. That holds with `end` and `--done` too.
 
-With four axes or more, the loops aren't tried, and a plan of hundreds of runs may drop dozens that would have fitted. So leave out of the file any axis that you don't need the script to set.
+With four axes or more, the loops aren't tried, and a plan of hundreds of runs may drop dozens that would have fitted.
 
 ## Leaving the rack at a temperature
 Without `end`, the script stops at its last count, however hot that is. Add `"end": 295` to the example's `temperature`, and its script finishes with:
@@ -142,4 +142,16 @@ These are only tested:
 - That a crash, a failing disk or a second command never leaves a mixture of two plans.
 - That `--replace` refuses a folder with other files in it, and that a folder with the log in it is refused.
 
-A night of 300 measurements takes about half a second to plan. The time grows quickly with the number that fit: choosing 3,000 from 20,000 takes 10 to 20 seconds, and choosing 15,000 takes about three minutes. With `end`, planning takes up to twice as long. Reading a log of 20,000 counts takes under a second.
+## How long planning takes
+These were measured on one core, and a quicker machine may halve them. Trimming is what takes the time, since the runs are put in order again for each number of measurements that's tried.
+
+| Plan | Time |
+|-|-|
+| 300 measurements that all fit | Usually 0.1 to 2 seconds. The slowest of 200 random plans took 18 |
+| 300 measurements, with some dropped | Usually 1 to 12 seconds. The slowest of 100 random plans took two and a half minutes |
+| One sample at 100 positions and three temperatures, with `end` and three dropped | 2 to 8 seconds, for one to three axes |
+| A full rack of 800, with some dropped | About 5 seconds |
+| Choosing 3,000 from 20,000 | About half a minute, or a minute with `end` |
+| Choosing 15,000 from 20,000 | About six minutes, without `end` |
+
+With `end`, a plan takes about twice as long as without it, and now and then three times. Reading a log of 20,000 counts takes under a second.
