@@ -108,7 +108,6 @@ pub fn carry_on(experiment: Experiment, log: [Entry]) -> Experiment {
       left.count_of(other) + ruled_out.count_of(other) == matches.unfinished[..at].count_of(other)
     }
 
-    prove experiment.measurements.count_of(wanted) > 0
     if is_ruled_out(wanted, changed) { ruled_out.push(wanted) } else { left.push(wanted) }
   }
 

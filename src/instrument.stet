@@ -206,8 +206,4 @@ pub proof fn same_changes(
   }
 
   claim instrument.needed_seconds(from, to) == instrument.needed_seconds(other_from, other_to)
-
-  prove every count in 0..=instrument.axes.size {
-    instrument.axis_seconds(from, to, count) == instrument.axis_seconds(other_from, other_to, count)
-  }
 }

@@ -65,7 +65,6 @@ pub fn quickest_loops(runs: [Run], instrument: Instrument) -> List<Run> {
   proof warming_loops(best, variables(instrument), instrument)
   choices = nestings(variables(instrument))
   for at, nesting in choices {
-    invariant is_permutation(best, runs) and nothing_is_spoiled(best)
     invariant every tried in choices[..at] {
       nesting_needs(time_in_all(best, instrument), runs, tried, instrument)
     }

@@ -20,10 +20,6 @@ spec fn nesting_needs(
 proof fn warming_loops(runs: [Run], nesting: [Variable], instrument: Instrument) {
   require follows(runs, nesting, instrument), nesting.size > 0, nesting[0] is :temperature
   claim nothing_is_spoiled(runs)
-
-  prove every later in 0..runs.size {
-    every earlier in 0..later { runs[earlier].kelvin() <= runs[later].kelvin() }
-  }
 }
 
 // Runs that tie in every loop need no change between them, so one sorted order stands for them all.
@@ -54,6 +50,7 @@ spec fn goes_alike(one: [Run], other: [Run], instrument: Instrument) -> Bool {
     and every at in 0..one.size { instrument.are_alike(one[at].setup(), other[at].setup()) }
 }
 
+// Two orders that follow one nesting go through the same setups.
 proof fn same_places(one: [Run], other: [Run], nesting: [Variable], instrument: Instrument) {
   require is_permutation(nesting, variables(instrument)), is_permutation(one, other)
   require follows(one, nesting, instrument), follows(other, nesting, instrument)
@@ -78,16 +75,9 @@ proof fn same_place(one: Run, other: Run, nesting: [Variable], instrument: Instr
   require is_permutation(nesting, variables(instrument))
   require place_in(nesting, one, instrument) == place_in(nesting, other, instrument)
   claim instrument.are_alike(one.setup(), other.setup())
-
-  prove every variable in nesting {
-    value_at(one.setup(), variable, instrument) == value_at(other.setup(), variable, instrument)
-  }
-
-  prove nesting.has(:temperature) and nesting.has(:slot)
-  prove every axis in 0..instrument.axes.size { variables(instrument)[axis + 2] == :axis(axis) }
-  prove every axis in 0..instrument.axes.size { nesting.has(:axis(axis)) }
 }
 
+// Their first `count` runs spend as long on changes, though their counts may differ.
 proof fn same_time(one: [Run], other: [Run], instrument: Instrument, count: Int) {
   require goes_alike(one, other, instrument), 0 <= count <= one.size
   claim time_after(one, instrument, count) - one[..count].sum(run => run.seconds())
@@ -113,6 +103,7 @@ proof fn same_safety(one: [Run], other: [Run], nesting: [Variable], instrument: 
   }
 }
 
+// Two runs at different temperatures don't tie, so the safe order has them this way round too.
 proof fn keeps_its_turn(
   earlier: Run,
   later: Run,
@@ -127,10 +118,6 @@ proof fn keeps_its_turn(
     nothing_is_spoiled(runs)
   require place_in(nesting, earlier, instrument) <= place_in(nesting, later, instrument)
   claim not spoils(earlier, later)
-
-  if place_in(nesting, earlier, instrument) == place_in(nesting, later, instrument) {
-    same_place(earlier, later, nesting, instrument)
-  }
 }
 
 proof fn split_off_outermost(nesting: [Variable], variables: [Variable], at: Int) {
@@ -140,8 +127,4 @@ proof fn split_off_outermost(nesting: [Variable], variables: [Variable], at: Int
       and is_permutation(nesting, variables)
         == is_permutation(nesting[1..], variables[..at] + variables[at + 1..])
   }
-
-  prove variables == variables[..at] + [variables[at]] + variables[at + 1..]
-
-  if nesting.first() == variables[at] { prove nesting == [variables[at]] + nesting[1..] }
 }
