@@ -44,6 +44,7 @@ None.
 - A cool count finishes its measurement even if the log had already changed its sample. Mark it `lost` if the data is no good.
 - In "too long even alone", a measurement's background is as long as any longer finished work that shares it.
 - A finished measurement needs a background for the time that it asked for, even if it was counted for longer.
+- Only LF, CRLF and CR end a line of the log. A comment runs on past any other character, such as a form feed or Unicode's line separator.
 - In the log, the temperature and positions are those of the latest `ramp` and `move` lines. A count matches nothing until every axis has moved. Rates and `wait` lines aren't compared with the file.
 - Labels are alike when a sample called `empty-NAME` is asked for where holder NAME needs a background. Such a count in neither one's slot isn't used.
 - A label's number is all that comes before its first `_`, and is only digits. Two `count` lines may share a number if their labels differ.
