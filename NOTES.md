@@ -4,24 +4,16 @@
 None.
 
 ## Rules that must always hold
-1. Each of my measurements, finished or planned, has a background that's long enough, with the same holder, temperature and setting.
-2. No time goes on a background that none of my measurements needs, or where one in the log would do.
-3. My sample is never heated irreversibly before its planned cooler measurements are done, even for an owed background.
-4. The script ends within the time that I was granted, counting every move, all settling and the closing ramp.
-5. My more important work is never dropped to make room for less important work. An owed background outranks every priority.
-6. Everything that I asked for is finished, planned or listed as dropped, exactly once.
-7. The script, the timetable and the pairing table all describe the same plan.
+1. Each of my measurements, finished or planned, has a background that's long enough, with the same holder, temperature and setting. No time goes on a background that none of them needs, or where one in the log would do.
+2. Heating never spoils my sample's cooler work. The sample isn't heated irreversibly before its planned cooler measurements are done, even for an owed background, and nothing is planned cooler than an irreversible heating that it has already had. If its cooler work is dropped for lack of time, only more important work may heat it irreversibly.
+3. The script ends within the time that I was granted, counting every move, all settling and the closing ramp. With `end`, it leaves the rack at that temperature.
+4. Everything that I asked for is finished, planned or listed as dropped, exactly once.
+5. My more important work is never dropped to make room for less important work, and an owed background outranks every priority. Nothing is set aside as too long if any plan could have held it.
+6. With up to three axes, no plan is slower than plain nested loops over the same runs, and trimming never stops where they'd fit the next measurement.
+7. The script, the timetable, the summary and pairs.csv all describe the same plan, including when its closing ramp ends.
 8. Whenever the script counts, the instrument has settled at that run's temperature, setting and slot.
-9. Nothing is set aside as too long if any plan could have held it.
-10. If my sample's cooler work is dropped for lack of time, only more important work may heat it irreversibly.
-11. Nothing is planned cooler than an irreversible heating that its sample has already had.
-12. No new run takes a number from the log.
-13. The log is never changed.
-14. With `end`, every script that's saved leaves the rack at that temperature.
-15. The script, the timetable and the summary agree on when the closing ramp ends.
-16. Every log that I name is read whole, or refused.
-17. pairs.csv never names data that I've since marked `lost`.
-18. With up to three axes, no plan is slower than plain nested loops over the same runs, and trimming never stops where they'd fit the next measurement.
+9. Every log that I name is read whole or refused, and is never changed.
+10. No new run takes a number from the log, and pairs.csv never names data that I've since marked `lost`.
 
 ## Other rules
 - Spare time isn't filled with less important work, even if hours are left idle. Only a measurement that's too long even alone is dropped without taking the less important ones with it.
