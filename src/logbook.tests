@@ -129,6 +129,20 @@ test "two counts of one label are refused unless it's lost between them" {
     == "4: 1_a is on an earlier count line too"
 }
 
+test "a count before any ramp is only the first mistake if nothing below cancels it" {
+  expect complaint("count 1 1_a\n{each("stop", "count 1 1_a", "lost 1 1_b", "lost 1_a")}")
+    == "1: this count comes before any ramp"
+  expect complaint("count 1 1_a\nlost 1 1_a\ncount 1 1_a") == "3: this count comes before any ramp"
+  expect complaint("count 1 1_a\nslot x\nlost 1 1_a") == "2: `x` isn't a slot"
+  expect complaint("count 1 1_a\ncount 1 1_a\nlost 1 1_a")
+    == "2: 1_a is on an earlier count line too"
+  expect complaint("count 1 1_a\nlost x 1_a") == "2: `x` isn't a time in whole seconds"
+}
+
+test "a line's seconds are checked before its label" {
+  expect complaint("{each("count", "lost")} x y") == "1: `x` isn't a time in whole seconds"
+}
+
 test "the highest number may be anywhere, and on a lost line" {
   expect highest_number(entries("ramp 300 6")) == 0
   expect highest_number(entries("ramp 300 6\n{each("count", "lost")} 1 1000_a\ncount 1 999_a"))
