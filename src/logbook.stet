@@ -27,35 +27,25 @@ pub fn parse(text: Str, experiment: Experiment) -> List<Entry> {
   }
 
   with_lf = text.replace("\r\n", "\n").replace("\r", "\n")
-  lines = with_lf.lines().map(line => line.cut('#').0.words().list())
-  last_lost = last_lost_lines(lines)
   var reader = Reader { positions: List.filled(experiment.instrument.axes.size, none) }
-  for index, words in lines {
-    invariant every entry in reader.entries {
-      if entry is :count(count) and last_lost.get(count.label.text) is some(at) { at < index }
+  for line in with_lf.lines() { reader.read(line.cut('#').0.words().list(), experiment) }
+
+  // A mistake has to wait until here, since a `lost` line further down may have cancelled it.
+  var entries = List<Entry>()
+  for index, reading in reader.readings {
+    invariant every entry in entries { reader.readings[..index].has(:entry(entry)) }
+    invariant every later in 0..entries.size {
+      every earlier in 0..later { not cancels(entries[later], entries[earlier]) }
     }
 
-    is_lost_later = words is ["count", _, label] and last_lost.get(label) is some(at) and at > index
-    reader.read(words, is_lost_later, experiment) catch mistake {
-      fail Invalid { line_number: index + 1, message: mistake.message }
+    match reading {
+      :entry(entry) => entries.push(entry)
+      :no_entry => {}
+      :mistake(message) => fail Invalid { line_number: index + 1, message }
     }
   }
 
-  reader.entries
-}
-
-// Returns the index of the last `lost` line for each label.
-fn last_lost_lines(lines: [List<Str>]) -> Map<Text, Size> {
-  claim every index, words in lines {
-    if words is ["lost", _, label] { result.get(label) is some(at) and at >= index }
-  }
-
-  var last = Map<Text, Size>()
-  for index, words in lines {
-    if words is ["lost", _, label] { last[label] = index }
-  }
-
-  last
+  entries
 }
 
 pub fn counts(log: [Entry]) -> List<Count> {
@@ -83,29 +73,53 @@ pub fn highest_number(log: [Entry]) -> Int {
 
 data Mistake { message: Text }
 
-data Reader {
+// What a line of the log comes to.
+type Reading = entry(Entry) | no_entry | mistake(Text)
+
+type Reader {
   kelvin: Kelvin? = none,
   positions: List<Position?>,
   slot: Slot? = none,
-  counted_labels: Set<Text> = Set(),  // A `lost` line frees its label for a repeat.
-  entries: List<Entry> = [],
+  readings: List<Reading> = [],         // One for each line so far.
+  counted_at: Map<Text, Size> = Map(),  // The line of each label's count, until it's marked lost.
 }
+  // Every count can be found by its label, so none is left standing above a `lost` line for it.
+  claim every at, reading in @readings {
+    if reading is :entry(:count(count)) { @counted_at.get(count.label.text) == at }
+  }
 
-spec fn is_entry_for(entry: Entry, words: [Str], is_lost_later: Bool) -> Bool {
+  claim every later in 0..@readings.size {
+    every earlier in 0..later {
+      if @readings[later] is :entry(second) and @readings[earlier] is :entry(first) {
+        not cancels(second, first)
+      }
+    }
+  }
+
+spec fn is_entry_for(entry: Entry, words: [Str]) -> Bool {
   match entry {
-    :count(count) => words is ["count", _, text] and text == count.label.text and not is_lost_later
-    :lost(label) =>
-      words is [command, _, text] and text == label.text and (command == "lost" or is_lost_later)
+    :count(count) => words is ["count", _, text] and text == count.label.text
+    :lost(label) => words is ["lost", _, text] and text == label.text
     :ramp(_) | :fresh(_) => true
   }
 }
 
-fn Reader.read(edit self, words: [Str], is_lost_later: Bool, experiment: Experiment) {
-  claim if succeeds and @entries != old @entries {
-    @entries.last() is some(entry)
-      and @entries == old @entries + [entry]
-      and is_entry_for(entry, words, is_lost_later)
+fn Reader.read(edit self, words: [Str], experiment: Experiment) {
+  claim @readings.size == (old @readings).size + 1
+
+  reading = @follow(words, experiment) catch e { Reading.mistake(e.message) }
+  @readings.push(reading)
+}
+
+// Takes in what one line does to the instrument and to the earlier counts.
+fn Reader.follow(edit self, words: [Str], experiment: Experiment) -> Reading {
+  claim if succeeds and result is :entry(entry) { is_entry_for(entry, words) }
+  claim if succeeds and words is ["lost", _, _] { result is :entry(:lost(_)) }
+  claim if succeeds and result is :entry(:count(count)) {
+    @counted_at.get(count.label.text) == @readings.size
   }
+
+  claim if succeeds and result is :entry(:lost(label)) { not @counted_at.has(label.text) }
 
   match words {
     [] => {}
@@ -113,7 +127,7 @@ fn Reader.read(edit self, words: [Str], is_lost_later: Bool, experiment: Experim
       kelvin = read_kelvin(target) else fail misfit(target, "a temperature")
       if read_rate(rate) is none { fail misfit(rate, "a rate") }
       @kelvin = kelvin
-      @entries.push(:ramp(kelvin))
+      return :entry(:ramp(kelvin))
     }
     ["wait", seconds] => _ = read_seconds(seconds)
     ["move", name, to] => {
@@ -127,44 +141,43 @@ fn Reader.read(edit self, words: [Str], is_lost_later: Bool, experiment: Experim
       @slot = slot
     }
     ["count", seconds, label] =>
-      @count(read_seconds(seconds), read_label(label), is_lost_later, experiment)
+      return :entry(:count(@count(read_seconds(seconds), read_label(label), experiment)))
     ["lost", seconds, label] => {
+      @cancel_count(label)  // This comes first, so that bad seconds aren't blamed on the count.
       _ = read_seconds(seconds)
-      @entries.push(:lost(read_label(label)))
-      _ = @counted_labels.swap_remove(label)
+      return :entry(:lost(read_label(label)))
     }
     ["fresh", name] => {
       sample = experiment.samples.first_where(sample => sample.name == name)
         else fail Mistake { message: "there's no sample named {name}" }
-      @entries.push(:fresh(sample.name))
+      return :entry(:fresh(sample.name))
     }
     else => fail misfit(words.join(" "), "a ramp, wait, move, slot, count, lost or fresh line")
   }
+
+  :no_entry
 }
 
-fn Reader.count(
-  edit self,
-  seconds: Seconds,
-  label: Label,
-  is_lost_later: Bool,
-  experiment: Experiment,
-) {
-  if @counted_labels.has(label.text) {
+fn Reader.count(edit self, seconds: Seconds, label: Label, experiment: Experiment) -> Count {
+  if @counted_at.has(label.text) {
     fail Mistake { message: "{label.text} is on an earlier count line too" }
   }
 
-  @counted_labels.add(label.text)
-  if is_lost_later {
-    @entries.push(:lost(label))
-    return
-  }
-
+  @counted_at[label.text] = @readings.size
   kelvin = @kelvin else fail Mistake { message: "this count comes before any ramp" }
   setting = experiment.instrument.settings.find_where(setting => {
     setting.positions.map(position => some(position)) == @positions
   })
 
-  @entries.push(:count(Count { label, seconds, kelvin, setting, slot: @slot }))
+  Count { label, seconds, kelvin, setting, slot: @slot }
+}
+
+// Turns the earlier count with this label into a `lost` line, even if it came before any ramp, and
+// frees the label for a repeat.
+fn Reader.cancel_count(edit self, label: Str) {
+  at = @counted_at.get(label) else return
+  @readings[at] = :entry(:lost(read_label(label)))
+  _ = @counted_at.swap_remove(label)
 }
 
 fn read_seconds(word: Str) -> Seconds {
