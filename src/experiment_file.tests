@@ -19,9 +19,9 @@ test "every temperature is combined with every setting" {
     ]
 }
 
-// The message for the small file with one part replaced.
-fn complaint(part: Str, replacement: Str) -> Text {
-  _ = parse(small_file.replace(part, replacement)) catch e { return e.message }
+// The message for the file with one part replaced.
+fn complaint(part: Str, replacement: Str, file: Str = small_file) -> Text {
+  _ = parse(file.replace(part, replacement)) catch e { return e.message }
   "accepted"
 }
 
@@ -58,6 +58,20 @@ test "parts that don't agree are refused" {
     == "settings far and slow have the same positions"
   expect complaint("320", "300")
     == "sample gel: irreversible_from must be above the start temperature"
+}
+
+test "a sample's start is checked before its end, and both before the names that it uses" {
+  (part, unknown) = each((`"quartz": `, `"can": `), (`"near", "far"`, `"x"`), (`["slow"]`, `["x"]`))
+  hot_end = ending_at("400", small_file)
+  expect complaint(part, unknown, hot_end)
+    == "sample gel: irreversible_from must be above the end temperature"
+  expect complaint(part, unknown, hot_end.replace("320", "300"))
+    == "sample gel: irreversible_from must be above the start temperature"
+}
+
+test "a mistake in an earlier sample is reported before a later one's start" {
+  hot_salt = small_file.replace(`"slot": 3,`, `"slot": 3, "irreversible_from": 300,`)
+  expect complaint(`"near", "far"`, `"x"`, hot_salt) == "sample gel: there's no setting named x"
 }
 
 test "a file with no measurements is refused" {
