@@ -1,6 +1,6 @@
 // Takes out of an experiment the work that a log has finished, or has ruled out by heating.
 import ./experiment { Experiment, Measurement, Sample }
-import ./experiment_file { check_start }
+import ./experiment_file { check_below_limit }
 import ./history { History }
 import ./logbook { Count, Entry }
 import ./matching { match_counts }
@@ -21,10 +21,14 @@ spec fn is_too_cool(wanted: Measurement, log: [Entry], start: Kelvin) -> Bool {
   }
 }
 
+spec fn was_changed(sample: Sample, log: [Entry]) -> Bool {
+  any at in 0..log.size { heating_at(log, at, sample) is not none }
+}
+
 // A sample may start at its limit or above just when the log has already changed it.
 spec fn may_start_at(start: Kelvin, sample: Sample, log: [Entry]) -> Bool {
   limit = sample.irreversible_from else return true
-  start < limit or any at in 0..log.size { heating_at(log, at, sample) is not none }
+  start < limit or was_changed(sample, log)
 }
 
 // Fails if the start temperature would change a sample that the log hasn't changed.
@@ -95,11 +99,18 @@ pub fn carry_on(experiment: Experiment, log: [Entry]) -> Experiment {
     }
   }
 
+  claim if succeeds {
+    every sample in experiment.samples {
+      result.history.changed.has(sample) == was_changed(sample, log)
+    }
+  }
+
   claim succeeds
     == every sample in experiment.samples { may_start_at(experiment.instrument.start, sample, log) }
 
   start = experiment.instrument.start
   changed = changed_samples(experiment.samples, log, start)
+  check_start(start, experiment.samples, changed)
   counts = logbook.counts(log)
   matches = match_counts(counts, experiment)
   var left = List<Measurement>(), ruled_out = List<Measurement>()
@@ -131,11 +142,18 @@ fn is_ruled_out(wanted: Measurement, changed: Map<Sample, Kelvin>) -> Bool {
   changed.get(wanted.sample) is some(hottest) and wanted.conditions.kelvin < hottest
 }
 
+// Refuses the file if its start temperature would change a sample that isn't changed already.
+fn check_start(start: Kelvin, samples: [Sample], changed: Map<Sample, Kelvin>) {
+  for sample in samples {
+    if not changed.has(sample) { check_below_limit(:start, start, sample) }
+  }
+}
+
 // Returns the hottest that each changed sample has been.
 fn changed_samples(samples: [Sample], log: [Entry], start: Kelvin) -> Map<Sample, Kelvin> {
-  claim succeeds == every sample in samples { may_start_at(start, sample, log) }
+  claim every sample in samples { result.has(sample) == was_changed(sample, log) }
   claim every wanted: Measurement {
-    if succeeds and samples.has(wanted.sample) {
+    if samples.has(wanted.sample) {
       is_ruled_out(wanted, result) == is_too_cool(wanted, log, start)
     }
   }
@@ -149,11 +167,7 @@ fn changed_samples(samples: [Sample], log: [Entry], start: Kelvin) -> Map<Sample
       }
     }
 
-    if hottest_heating(log, sample) is some(hottest) {
-      changed[sample] = max(hottest, start)
-    } else {
-      check_start(sample, start)
-    }
+    if hottest_heating(log, sample) is some(hottest) { changed[sample] = max(hottest, start) }
   }
 
   changed

@@ -46,18 +46,29 @@ data MeasureEntry {
   where not kelvin.is_empty(), "needs at least one temperature",
     not settings.is_empty(), "needs at least one setting"
 
-// If there's a log, `carry_on` checks the start temperature, since a sample may be changed already.
-pub fn parse(text: Str, has_log: Bool = false) -> Experiment {
+// When `start` is compared with the samples' limits. A log may show that a sample is changed
+// already, so then it's left to `carry_on`. Otherwise it takes its turn among each sample's checks,
+// which decides the mistake that's reported if there are several.
+pub type StartCheck = with_the_file | after_the_log
+
+pub fn parse(text: Str, start_check: StartCheck = :with_the_file) -> Experiment {
   claim if succeeds {
-    every wanted in result.measurements {
-      result.samples.has(wanted.sample)
-        and is_well_placed(wanted.sample, result.instrument.start, result.holders, has_log)
-    }
+    every wanted in result.measurements { result.samples.has(wanted.sample) }
+  }
+
+  // A background is never taken with a sample in the beam.
+  claim if succeeds {
+    every sample in result.samples { has_its_own_slot(sample, result.holders) }
+  }
+
+  // No sample starts out spoiled.
+  claim if succeeds and start_check is :with_the_file {
+    every sample in result.samples { is_unharmed_at(result.instrument.start, sample) }
   }
 
   // Leaving the rack at its end temperature changes no sample, whatever a log may say.
-  claim if succeeds {
-    every sample in result.samples { is_unharmed_at(result.instrument.end, sample) }
+  claim if succeeds and result.instrument.end is some(end) {
+    every sample in result.samples { is_unharmed_at(end, sample) }
   }
 
   file = decode(text)
@@ -71,14 +82,12 @@ pub fn parse(text: Str, has_log: Bool = false) -> Experiment {
 
   var samples = List<Sample>(), measurements = List<Measurement>()
   for name, entry in file.samples {
-    invariant every wanted in measurements {
-      samples.has(wanted.sample)
-        and is_well_placed(wanted.sample, instrument.start, holders, has_log)
-    }
+    invariant every wanted in measurements { samples.has(wanted.sample) }
+    invariant every sample in samples { has_its_own_slot(sample, holders) }
 
     sample = Sample { name, slot: entry.slot, irreversible_from: entry.irreversible_from }
-    if not has_log { check_start(sample, instrument.start) }
-    if instrument.end is some(end) { check_end(sample, end) }
+    if start_check is :with_the_file { check_below_limit(:start, instrument.start, sample) }
+    if instrument.end is some(end) { check_below_limit(:end, end, sample) }
     holder = holders.find_where(holder => holder.name == entry.holder)
       else fail Invalid { message: "sample {name}: there's no holder named {entry.holder}" }
     for request in entry.measure {
@@ -99,19 +108,12 @@ pub fn parse(text: Str, has_log: Bool = false) -> Experiment {
   }
 }
 
-// The rules on heating and backgrounds take it that a sample doesn't start out spoiled, and isn't
-// in the slot of a holder that's meant to be empty.
-spec fn is_well_placed(sample: Sample, start: Kelvin, holders: [Holder], has_log: Bool) -> Bool {
-  (if sample.irreversible_from is some(limit) { has_log or start < limit } else { true })
-    and every holder in holders { holder.slot != sample.slot }
+spec fn has_its_own_slot(sample: Sample, holders: [Holder]) -> Bool {
+  every holder in holders { holder.slot != sample.slot }
 }
 
-spec fn is_unharmed_at(end: Kelvin?, sample: Sample) -> Bool {
-  if end is some(kelvin) and sample.irreversible_from is some(limit) {
-    kelvin < limit
-  } else {
-    true
-  }
+pub spec fn is_unharmed_at(kelvin: Kelvin, sample: Sample) -> Bool {
+  if sample.irreversible_from is some(limit) { kelvin < limit } else { true }
 }
 
 fn decode(text: Str) -> ExperimentEntry {
@@ -186,16 +188,14 @@ fn read_setting(name: Name, positions: Map<Name, Position>, axes: [Axis]) -> Set
   }
 }
 
-pub fn check_start(sample: Sample, start: Kelvin) {
-  if sample.irreversible_from is some(limit) and limit <= start {
-    message = "sample {sample.name}: irreversible_from must be above the start temperature"
-    fail Invalid { message }
-  }
-}
+pub type TemperatureField = start | end
 
-fn check_end(sample: Sample, end: Kelvin) {
-  if sample.irreversible_from is some(limit) and limit <= end {
-    message = "sample {sample.name}: irreversible_from must be above the end temperature"
+// Refuses the file if its start or end temperature would change this sample for good.
+pub fn check_below_limit(field: TemperatureField, kelvin: Kelvin, sample: Sample) {
+  claim succeeds == is_unharmed_at(kelvin, sample)
+
+  if sample.irreversible_from is some(limit) and limit <= kelvin {
+    message = "sample {sample.name}: irreversible_from must be above the {field.name} temperature"
     fail Invalid { message }
   }
 }

@@ -89,14 +89,14 @@ test "the end temperature has the same range as the start" {
 }
 
 test "an end that would change a sample is refused, even with a log or nothing to measure on it" {
-  has_log = each(false, true)
-  expect parse(ending_at("319.999", small_file), has_log).instrument.end == 319.999
-  expect parse(ending_at(each("320", "400"), small_file), has_log) fails Invalid {
+  start_check = each(StartCheck.all)
+  expect parse(ending_at("319.999", small_file), start_check).instrument.end == 319.999
+  expect parse(ending_at(each("320", "400"), small_file), start_check) fails Invalid {
     message: "sample gel: irreversible_from must be above the end temperature",
   }
 
   idle = `"idle": {"slot": 9, "holder": "quartz", "irreversible_from": 310, "measure": []}, "salt"`
-  expect parse(ending_at("310", small_file.replace(`"salt"`, idle)), has_log) fails Invalid {
+  expect parse(ending_at("310", small_file.replace(`"salt"`, idle)), start_check) fails Invalid {
     message: "sample idle: irreversible_from must be above the end temperature",
   }
 }

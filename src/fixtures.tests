@@ -56,7 +56,7 @@ pub fn ending_at(kelvin: Str, file: Str) -> Text {
 
 // What's left of the file's experiment after the log.
 pub fn carried_on(file: Str, log: Str) -> Experiment {
-  experiment = experiment_file.parse(file, has_log: true)
+  experiment = experiment_file.parse(file, :after_the_log)
   carry_on(experiment, logbook.parse(log, experiment))
 }
 

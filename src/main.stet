@@ -5,7 +5,7 @@ import io
 import system
 import ./carry_on { carry_on }
 import ./experiment { Experiment }
-import ./experiment_file
+import ./experiment_file { StartCheck, is_unharmed_at }
 import ./logbook
 import ./output
 import ./plan
@@ -46,11 +46,16 @@ fn mistake_in(path: Path, message: Str) -> Failure {
 }
 
 fn read_experiment(path: Path, done: Path?) -> Experiment {
-  text = read_text(path)
-  experiment = experiment_file.parse(text, has_log: done is not none) catch e {
-    fail mistake_in(path, e.message)
+  // With a log or without, the start temperature changes no sample that isn't changed already.
+  claim if succeeds {
+    every sample in result.samples {
+      is_unharmed_at(result.instrument.start, sample) or result.history.changed.has(sample)
+    }
   }
 
+  text = read_text(path)
+  start_check: StartCheck = if done is none { :with_the_file } else { :after_the_log }
+  experiment = experiment_file.parse(text, start_check) catch e { fail mistake_in(path, e.message) }
   log_path = done else return experiment
   log_text = read_text(log_path)
   log = logbook.parse(log_text, experiment) catch e {
