@@ -1,4 +1,4 @@
-import ./fixtures { ending_at, small_file, small_instrument }
+import ./fixtures { small_file, small_instrument }
 
 test "every temperature is combined with every setting" {
   experiment = parse(small_file)
@@ -17,6 +17,10 @@ test "every temperature is combined with every setting" {
       "salt 330.000 1 900 2",
       "salt 330.000 2 3600 3",
     ]
+}
+
+fn with_end_field(kelvin: Str, file: Str) -> Text {
+  file.replace(`"start":`, "\"end\": {kelvin}, \"start\":")
 }
 
 // The message for the file with one part replaced.
@@ -62,7 +66,7 @@ test "parts that don't agree are refused" {
 
 test "a sample's start is checked before its end, and both before the names that it uses" {
   (part, unknown) = each((`"quartz": `, `"can": `), (`"near", "far"`, `"x"`), (`["slow"]`, `["x"]`))
-  hot_end = ending_at("400", small_file)
+  hot_end = with_end_field("400", small_file)
   expect complaint(part, unknown, hot_end)
     == "sample gel: irreversible_from must be above the end temperature"
   expect complaint(part, unknown, hot_end.replace("320", "300"))
@@ -81,22 +85,23 @@ test "a file with no measurements is refused" {
 
 test "the end temperature has the same range as the start" {
   no_limit = small_file.replace(`"irreversible_from": 320,`, "")
-  expect parse(ending_at("0.001", no_limit)).instrument.end == 0.001
-  expect parse(ending_at("1000000", no_limit)).instrument.end == 1_000_000
-  expect parse(ending_at(each("0", "-1", "1000000.001"), no_limit)) fails Invalid {
+  expect parse(with_end_field("0.001", no_limit)).instrument.end == 0.001
+  expect parse(with_end_field("1000000", no_limit)).instrument.end == 1_000_000
+  expect parse(with_end_field(each("0", "-1", "1000000.001"), no_limit)) fails Invalid {
     message: "temperature.end: must be more than 0 and at most 1000000",
   }
 }
 
 test "an end that would change a sample is refused, even with a log or nothing to measure on it" {
   start_check = each(StartCheck.all)
-  expect parse(ending_at("319.999", small_file), start_check).instrument.end == 319.999
-  expect parse(ending_at(each("320", "400"), small_file), start_check) fails Invalid {
+  expect parse(with_end_field("319.999", small_file), start_check).instrument.end == 319.999
+  expect parse(with_end_field(each("320", "400"), small_file), start_check) fails Invalid {
     message: "sample gel: irreversible_from must be above the end temperature",
   }
 
   idle = `"idle": {"slot": 9, "holder": "quartz", "irreversible_from": 310, "measure": []}, "salt"`
-  expect parse(ending_at("310", small_file.replace(`"salt"`, idle)), start_check) fails Invalid {
-    message: "sample idle: irreversible_from must be above the end temperature",
-  }
+  expect parse(
+    with_end_field("310", small_file.replace(`"salt"`, idle)),
+    start_check,
+  ) fails Invalid { message: "sample idle: irreversible_from must be above the end temperature" }
 }

@@ -49,11 +49,6 @@ pub const small_file = """
   }
   """
 
-// The file, with an end temperature added.
-pub fn ending_at(kelvin: Str, file: Str) -> Text {
-  file.replace(`"start":`, "\"end\": {kelvin}, \"start\":")
-}
-
 // What's left of the file's experiment after the log.
 pub fn carried_on(file: Str, log: Str) -> Experiment {
   experiment = experiment_file.parse(file, :after_the_log)

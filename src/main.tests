@@ -4,7 +4,8 @@ import server/scenarios {
   run_command, write_file,
 }
 import sim
-import ./fixtures { ending_at, small_file }
+import ./fixtures { small_file }
+import ./gel { gel_file, near_is_counted, near_is_paired, request }
 import ./night { Night, Request }
 import ./paperwork
 import ./past { Event, Past }
@@ -15,6 +16,18 @@ fn with_tool(scene: fn()) {
   files: [(Str, [u8])] = [("night.json", small_file.bytes), ("short.json", short_file.bytes)]
   scenarios.run(main, autostart: false, files: files, scene)
 }
+
+// Plans from this file into the folder `plan`, carrying on from any log, which it mustn't change.
+fn plan_from(file: Str, log: Str? = none) -> CommandResult {
+  write_file("e.json", file)
+  lines = log else return run_command("e.json plan --replace")
+  write_file("done.txt", lines)
+  result = run_command("e.json plan --replace --done done.txt")
+  expect saved("done.txt") == lines
+  result
+}
+
+fn printed(summary: Str) -> CommandResult { CommandResult { exit_code: 0, stdout: "{summary}\n" } }
 
 fn refusal(exit_code: u8, message: Str) -> CommandResult {
   CommandResult { exit_code, stderr: "beamplan: {message}\n" }
@@ -171,13 +184,7 @@ test "two commands at once don't mix their files" with scenarios {
 }
 
 fn plan_and_rehearse(night: Night, past: Past) {
-  result = if past.log is some(log) {
-    carry_on_from(night.file(), log)
-  } else {
-    write_file("generated.json", night.file())
-    run_command("generated.json plan --replace")
-  }
-
+  result = plan_from(night.file(), past.log)
   is_any_owed = not past.owed(night).is_empty()
   if not is_any_owed and not past.left().any(wanted => rehearsal.fits_alone(night, past, wanted)) {
     expect result.exit_code == 1
@@ -293,46 +300,8 @@ test "a file at the ends of every range, and with no axes, is planned exactly" w
   })
 }
 
-// An experiment with one sample, which is changed from 335 K.
-fn gel_file(granted: Str, requests: [Str], holder_count: Bool = true, start: Int = 300) -> Text {
-  """
-    \{"granted": "{granted}", "slot_change": "20s", "axes": \{"detector": "6m"},
-     "temperature": \{"start": {start}, "heating_per_minute": 2, "cooling_per_minute": 1,
-                     "settle": "5m"},
-     "settings": \{"near": \{"detector": 2}, "far": \{"detector": 8}},
-     "holders": \{"quartz": \{"slot": 1{if holder_count { `, "count": "10m"` } else { "" }}}},
-     "samples": \{"gel": \{"slot": 3, "holder": "quartz", "irreversible_from": 335,
-                         "measure": [{requests.join(", ")}]}}}
-    """
-}
-
-const near_request = `{"kelvin": [300], "settings": ["near"], "count": "20m", "priority": 1}`
-
-const near_is_counted = """
-  # Made by beamplan. The times assume that the rack starts at 295 K.
-
-  ramp 300 2
-  wait 300
-  move detector 2
-  slot 3
-  count 1200 001_gel_300K_near
-
-  """
-
-const near_is_paired = near_is_counted + "slot 1\ncount 600 002_empty-quartz_300K_near\n"
-
-fn carry_on_from(file: Str, log: Str) -> CommandResult {
-  write_file("e.json", file)
-  write_file("done.txt", log)
-  result = run_command("e.json plan --replace --done done.txt")
-  expect saved("done.txt") == log
-  result
-}
-
-fn printed(summary: Str) -> CommandResult { CommandResult { exit_code: 0, stdout: "{summary}\n" } }
-
 test "after a beam trip, only the lost count is made again" with scenarios {
-  request = `{"kelvin": [300], "settings": ["near", "far"], "count": "20m", "priority": 1}`
+  requests = [request("300", settings: ["near", "far"])]
   log = near_is_paired + """
     move detector 8
     count 600 003_empty-quartz_300K_far
@@ -340,7 +309,7 @@ test "after a beam trip, only the lost count is made again" with scenarios {
     lost 1200 004_gel_300K_far  # the beam tripped
     """
   with_tool(() => {
-    expect carry_on_from(gel_file("1h", [request]), log) == printed("""
+    expect plan_from(gel_file(requests, granted: "1h"), log) == printed("""
       Planned 1 of 1 measurement, with 0 backgrounds.
       It takes 0:31:20 of the 1:00:00 granted: 0:20:00 counting, and 0:11:20 moving and settling.
       Done already: 1 of 2. Backgrounds reused: 2. Backgrounds owed: 0. Counts not used: 0.
@@ -350,15 +319,12 @@ test "after a beam trip, only the lost count is made again" with scenarios {
 }
 
 test "a plan of only an owed background is saved, if that fits" with scenarios {
-  requests = [
-    `{"kelvin": [300], "settings": ["far"], "count": "10m", "priority": 1}`,
-    `{"kelvin": [300], "settings": ["near"], "count": "20m", "priority": 3}`,
-  ]
+  requests = [request("300", settings: ["far"], count: "10m"), request("300", priority: 3)]
   with_tool(() => {
-    expect carry_on_from(gel_file("1879s", requests, holder_count: false), near_is_counted)
+    expect plan_from(gel_file(requests, granted: "1879s", holder_count: false), near_is_counted)
       == refusal(1, "the backgrounds that are owed to finished work don't fit in 0:31:19")
     expect read_file("plan/script.txt") is none
-    result = carry_on_from(gel_file("35m", requests, holder_count: false), near_is_counted)
+    result = plan_from(gel_file(requests, granted: "35m", holder_count: false), near_is_counted)
     expect result == printed("""
       Planned 0 of 1 measurement, with 1 background.
       It takes 0:31:20 of the 0:35:00 granted: 0:20:00 counting, and 0:11:20 moving and settling.
@@ -370,7 +336,7 @@ test "a plan of only an owed background is saved, if that fits" with scenarios {
 
 test "a sample that has been hot loses its cool work, unless a fresh portion went in"
     with scenarios {
-  request = `{"kelvin": [300, 350], "settings": ["near"], "count": "20m", "priority": 1}`
+  requests = [request("300, 350")]
   log = near_is_paired.replace("count 1200", "lost 1200") + """
     ramp 350 2
     wait 300
@@ -379,7 +345,7 @@ test "a sample that has been hot loses its cool work, unless a fresh portion wen
     lost 1200 004_gel_350K_near
     """
   with_tool(() => {
-    expect carry_on_from(gel_file("3h", [request], start: 350), log) == printed("""
+    expect plan_from(gel_file(requests, start: 350), log) == printed("""
       Planned 1 of 2 measurements, with 0 backgrounds.
       It takes 0:31:20 of the 3:00:00 granted: 0:20:00 counting, and 0:11:20 moving and settling.
       Done already: 0 of 2. Backgrounds reused: 1. Backgrounds owed: 0. Counts not used: 1.
@@ -388,27 +354,24 @@ test "a sample that has been hot loses its cool work, unless a fresh portion wen
         So 1 of its dropped measurements can't be made up later with this sample.
       """)
     refreshed = log + "\nfresh gel\n"
-    expect carry_on_from(gel_file("3h", [request], start: 295), refreshed) == printed("""
+    expect plan_from(gel_file(requests, start: 295), refreshed) == printed("""
       Planned 2 of 2 measurements, with 0 backgrounds.
       It takes 1:23:50 of the 3:00:00 granted: 0:40:00 counting, and 0:43:50 moving and settling.
       Done already: 0 of 2. Backgrounds reused: 2. Backgrounds owed: 0. Counts not used: 0.
       The log ends at 350 K, but this plan starts from 295 K.
       Run 6 heats the rack enough to change gel for good.
       """)
-    expect carry_on_from(gel_file("3h", [request], start: 350), refreshed)
+    expect plan_from(gel_file(requests, start: 350), refreshed)
       == refusal(2, "e.json: sample gel: irreversible_from must be above the start temperature")
   })
 }
 
 test "a short background, and a count in the wrong place, aren't used" with scenarios {
-  requests = [
-    `{"kelvin": [300], "settings": ["near"], "count": "10m", "priority": 1}`,
-    `{"kelvin": [300], "settings": ["near", "far"], "count": "20m", "priority": 2}`,
-  ]
+  requests = [request("300", count: "10m"), request("300", settings: ["near", "far"], priority: 2)]
   log = near_is_paired.replace("1200", "900")
     + "move detector 7\nslot 3\ncount 1200 003_gel_300K_far\n"
   with_tool(() => {
-    expect carry_on_from(gel_file("3h", requests, holder_count: false), log) == printed("""
+    expect plan_from(gel_file(requests, holder_count: false), log) == printed("""
       Planned 2 of 2 measurements, with 2 backgrounds.
       It takes 1:38:00 of the 3:00:00 granted: 1:20:00 counting, and 0:18:00 moving and settling.
       Done already: 1 of 3. Backgrounds reused: 0. Backgrounds owed: 0. Counts not used: 2.
@@ -417,11 +380,11 @@ test "a short background, and a count in the wrong place, aren't used" with scen
 }
 
 test "a bad log, or one that leaves nothing to do, saves nothing" with scenarios {
-  file = gel_file("1h", [near_request])
+  file = gel_file([request("300")], granted: "1h")
   with_tool(() => {
-    expect carry_on_from(file, near_is_paired)
+    expect plan_from(file, near_is_paired)
       == refusal(1, "nothing is left to do: every measurement is finished, or ruled out by heating")
-    expect carry_on_from(file, near_is_counted.replace("001_", "")) == refusal(
+    expect plan_from(file, near_is_counted.replace("001_", "")) == refusal(
       2,
       "done.txt: line 7: `gel_300K_near` isn't a label that begins with a run's number",
     )
@@ -432,10 +395,10 @@ test "a bad log, or one that leaves nothing to do, saves nothing" with scenarios
 }
 
 test "a count that's later marked lost is made again" with scenarios {
-  request = `{"kelvin": [300, 350], "settings": ["near"], "count": "20m", "priority": 1}`
+  requests = [request("300, 350")]
   log = near_is_paired + "lost 1200 001_gel_300K_near\n"
   with_tool(() => {
-    expect carry_on_from(gel_file("3h", [request]), log) == printed("""
+    expect plan_from(gel_file(requests), log) == printed("""
       Planned 2 of 2 measurements, with 1 background.
       It takes 1:31:40 of the 3:00:00 granted: 0:50:00 counting, and 0:41:40 moving and settling.
       Done already: 0 of 2. Backgrounds reused: 1. Backgrounds owed: 0. Counts not used: 0.
@@ -448,7 +411,7 @@ test "a count that's later marked lost is made again" with scenarios {
 test "a background that's later marked lost is owed, whatever the line's seconds" with scenarios {
   log = near_is_paired + "lost 45 002_empty-quartz_300K_near\n"
   with_tool(() => {
-    expect carry_on_from(gel_file("3h", [near_request]), log) == printed("""
+    expect plan_from(gel_file([request("300")]), log) == printed("""
       Planned 0 of 0 measurements, with 1 background.
       It takes 0:21:20 of the 3:00:00 granted: 0:10:00 counting, and 0:11:20 moving and settling.
       Done already: 1 of 1. Backgrounds reused: 0. Backgrounds owed: 1. Counts not used: 0.
@@ -466,13 +429,13 @@ test "a count that's repeated after it was marked lost is good" with scenarios {
     count 600 002_empty-quartz_300K_near
     """
   with_tool(() => {
-    expect carry_on_from(gel_file("3h", [near_request]), log)
+    expect plan_from(gel_file([request("300")]), log)
       == refusal(1, "nothing is left to do: every measurement is finished, or ruled out by heating")
   })
 }
 
 test "the summary says when the log ends at another temperature than the start" with scenarios {
-  file = gel_file("3h", [near_request], start: 295)
+  file = gel_file([request("300")], start: 295)
   summary = """
     Planned 1 of 1 measurement, with 1 background.
     It takes 0:44:10 of the 3:00:00 granted: 0:30:00 counting, and 0:14:10 moving and settling.
@@ -480,33 +443,32 @@ test "the summary says when the log ends at another temperature than the start" 
     """
   with_tool(() => {
     for kelvin in ["330", "294.5"] {
-      expect carry_on_from(file, "ramp 295 1\nramp {kelvin} 2\n")
+      expect plan_from(file, "ramp 295 1\nramp {kelvin} 2\n")
         == printed("{summary}\nThe log ends at {kelvin} K, but this plan starts from 295 K.")
     }
 
     for log in ["slot 3\n", "ramp 330 2\nramp 295.0 1\n"] {
-      expect carry_on_from(file, log) == printed(summary)
+      expect plan_from(file, log) == printed(summary)
     }
   })
 }
 
 test "a bare CR ends a line of the log" with scenarios {
-  request = `{"kelvin": [300, 320], "settings": ["near"], "count": "20m", "priority": 1}`
-  file = gel_file("3h", [request])
+  file = gel_file([request("300, 320")])
   with_tool(() => {
-    expect carry_on_from(file, near_is_paired.replace("\n", "\r")) == printed("""
+    expect plan_from(file, near_is_paired.replace("\n", "\r")) == printed("""
       Planned 1 of 1 measurement, with 1 background.
       It takes 0:51:40 of the 3:00:00 granted: 0:30:00 counting, and 0:21:40 moving and settling.
       Done already: 1 of 2. Backgrounds reused: 1. Backgrounds owed: 0. Counts not used: 0.
       """)
     mixed = "# first night\rramp 300 2\r\nwait 300\nmove detector 2\rslot three\r"
-    expect carry_on_from(file, mixed) == refusal(2, "done.txt: line 5: `three` isn't a slot")
+    expect plan_from(file, mixed) == refusal(2, "done.txt: line 5: `three` isn't a slot")
   })
 }
 
 test "a second log is refused, even if it's the same one" with scenarios {
   with_tool(() => {
-    write_file("e.json", gel_at("300, 320"))
+    write_file("e.json", gel_file([request("300, 320")], start: 295))
     write_file("one.txt", near_is_counted)
     write_file("two.txt", near_is_paired.replace("count 1200 001_gel_300K_near\n", ""))
     second = each("--done two.txt", "--done one.txt", "--done=two.txt")
@@ -527,27 +489,15 @@ test "a folder that holds the log is refused" with scenarios {
   })
 }
 
-// It starts at 295 K, and measures the gel for 20 minutes at each of these temperatures.
-fn gel_at(kelvins: Str, granted: Str = "3h") -> Text {
-  request =
-    "\{\"kelvin\": [{kelvins}], \"settings\": [\"near\"], \"count\": \"20m\", \"priority\": 1}"
-  gel_file(granted, [request], start: 295)
-}
-
-fn plan_from(file: Str) -> CommandResult {
-  write_file("e.json", file)
-  run_command("e.json plan --replace")
-}
-
 test "the closing ramp is in the script, the timetable and the summary, but isn't a run"
     with scenarios {
   with_tool(() => {
-    expect plan_from(gel_at("320")) == printed("""
+    expect plan_from(gel_file([request("320")], start: 295)) == printed("""
       Planned 1 of 1 measurement, with 1 background.
       It takes 0:54:10 of the 3:00:00 granted: 0:30:00 counting, and 0:24:10 moving and settling.
       """)
     (script, pairs) = (saved("plan/script.txt"), saved("plan/pairs.csv"))
-    expect plan_from(ending_at("295", gel_at("320"))) == printed("""
+    expect plan_from(gel_file([request("320")], start: 295, end: "295")) == printed("""
       Planned 1 of 1 measurement, with 1 background.
       It takes 1:19:10 of the 3:00:00 granted: 0:30:00 counting, and 0:49:10 moving and settling.
       The rack is left at 295 K.
@@ -566,9 +516,10 @@ test "the closing ramp is in the script, the timetable and the summary, but isn'
 }
 
 test "a closing ramp may heat, and is rounded up" with scenarios {
-  file = gel_at("280").replace(`"heating_per_minute": 2`, `"heating_per_minute": 7`)
+  file = gel_file([request("280")], start: 295, end: "295.5")
+    .replace(`"heating_per_minute": 2`, `"heating_per_minute": 7`)
   with_tool(() => {
-    expect plan_from(ending_at("295.5", file)) == printed("""
+    expect plan_from(file) == printed("""
       Planned 1 of 1 measurement, with 1 background.
       It takes 0:58:53 of the 3:00:00 granted: 0:30:00 counting, and 0:28:53 moving and settling.
       The rack is left at 295.5 K.
@@ -579,7 +530,7 @@ test "a closing ramp may heat, and is rounded up" with scenarios {
 
 test "there's no closing ramp if the last run is at the end temperature" with scenarios {
   with_tool(() => {
-    expect plan_from(ending_at("300", gel_at("300"))) == printed("""
+    expect plan_from(gel_file([request("300")], start: 295, end: "300")) == printed("""
       Planned 1 of 1 measurement, with 1 background.
       It takes 0:44:10 of the 3:00:00 granted: 0:30:00 counting, and 0:14:10 moving and settling.
       The rack is left at 300 K.
@@ -591,24 +542,25 @@ test "there's no closing ramp if the last run is at the end temperature" with sc
 
 test "the summary says last where the rack is left" with scenarios {
   with_tool(() => {
-    expect plan_from(ending_at("295", gel_at("300, 350", granted: "4h"))) == printed("""
-      Planned 2 of 2 measurements, with 2 backgrounds.
-      It takes 2:39:30 of the 4:00:00 granted: 1:00:00 counting, and 1:39:30 moving and settling.
-      Run 3 heats the rack enough to change gel for good.
-      The rack is left at 295 K.
-      """)
+    expect plan_from(gel_file([request("300, 350")], granted: "4h", start: 295, end: "295"))
+      == printed("""
+        Planned 2 of 2 measurements, with 2 backgrounds.
+        It takes 2:39:30 of the 4:00:00 granted: 1:00:00 counting, and 1:39:30 moving and settling.
+        Run 3 heats the rack enough to change gel for good.
+        The rack is left at 295 K.
+        """)
   })
 }
 
 test "a plan of only an owed background has a closing ramp too" with scenarios {
   log = near_is_paired.replace("300K", "320K").replace("ramp 300", "ramp 320")
     + "\n# Closing ramp, from 0:54:10 to 1:19:10\nramp 295 1\n"
-  file = ending_at("295", gel_at("320"))
+  file = gel_file([request("320")], start: 295, end: "295")
   with_tool(() => {
-    expect carry_on_from(file, log)
+    expect plan_from(file, log)
       == refusal(1, "nothing is left to do: every measurement is finished, or ruled out by heating")
     expect read_file("plan/script.txt") is none
-    expect carry_on_from(file, log.replace("count 600", "lost 600")) == printed("""
+    expect plan_from(file, log.replace("count 600", "lost 600")) == printed("""
       Planned 0 of 0 measurements, with 1 background.
       It takes 0:58:50 of the 3:00:00 granted: 0:10:00 counting, and 0:48:50 moving and settling.
       Done already: 1 of 1. Backgrounds reused: 0. Backgrounds owed: 1. Counts not used: 0.
@@ -621,15 +573,16 @@ test "a plan of only an owed background has a closing ramp too" with scenarios {
 test "a bad end temperature, or no time to reach it, saves nothing" with scenarios {
   too_hot = refusal(2, "e.json: sample gel: irreversible_from must be above the end temperature")
   with_tool(() => {
-    expect plan_from(ending_at("335", gel_at("300"))) == too_hot
-    expect carry_on_from(ending_at("335", gel_at("350")), "ramp 350 2") == too_hot
-    expect plan_from(ending_at("0", gel_at("300")))
+    expect plan_from(gel_file([request("300")], start: 295, end: "335")) == too_hot
+    expect plan_from(gel_file([request("350")], start: 295, end: "335"), "ramp 350 2") == too_hot
+    expect plan_from(gel_file([request("300")], start: 295, end: "0"))
       == refusal(2, "e.json: temperature.end: must be more than 0 and at most 1000000")
-    expect plan_from(ending_at("295", gel_at("320", granted: "1h19m9s"))) == refusal(
-      1,
-      "no measurement fits in 1:19:09, with its background and the time to set up "
-        + "and for the closing ramp",
-    )
+    expect plan_from(gel_file([request("320")], granted: "1h19m9s", start: 295, end: "295"))
+      == refusal(
+        1,
+        "no measurement fits in 1:19:09, with its background and the time to set up "
+          + "and for the closing ramp",
+      )
     expect read_file("plan/script.txt") is none
   })
 }
