@@ -1,6 +1,7 @@
 // These tests run the real main on a simulated machine. So do those in command/, which has a file
 // for each topic, and shares these helpers.
 import server/scenarios { CommandResult, read_file, run_command, write_file }
+import ./command/gel { gel_file, request }
 import ./fixtures { small_file }
 
 // The machine has night.json, and short.json, which grants time for only one of its measurements.
@@ -55,6 +56,24 @@ test "bad input, or too little time, saves nothing" with scenarios {
       == refusal(1, "no measurement fits in 0:10:00, with its background and the time to set up")
     expect run_command("night.json").exit_code == 2
     expect read_file("plan/script.txt") is none
+  })
+}
+
+test "the summary counts all the dropped work that another sample's heating rules out"
+    with scenarios {
+  requests = [request("300", count: "2h"), request("300", settings: ["far"], priority: 2)]
+  salt = "\"salt\": \{\"slot\": 4, \"holder\": \"quartz\", \"measure\": [{request("340")}]}, "
+  file = gel_file(requests, granted: "90m", start: 295).replace(`"gel":`, salt + `"gel":`)
+  with_tool(() => {
+    expect plan_from(file) == printed("""
+      Planned 1 of 3 measurements, with 1 background.
+      It takes 1:04:10 of the 1:30:00 granted: 0:30:00 counting, and 0:34:10 moving and settling.
+      Dropped 1 that wouldn't fit even alone.
+      Dropped 1 for lack of time, from priority 2 down.
+      Run 1 heats the rack enough to change gel for good.
+        So 2 of its dropped measurements can't be made up later with this sample.
+      """)
+    expect run_command("e.json plan") == refusal(3, holds_a_plan)
   })
 }
 

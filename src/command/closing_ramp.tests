@@ -100,3 +100,25 @@ test "a bad end temperature, or no time to reach it, saves nothing" with scenari
     expect read_file("plan/script.txt") is none
   })
 }
+
+test "a plan with too many axes for nested loops has its closing ramp" with scenarios {
+  file = """
+    \{"granted": "4h", "slot_change": "20s",
+     "temperature": \{"start": 295, "heating_per_minute": 2, "cooling_per_minute": 1,
+                     "settle": "5m", "end": 295},
+     "axes": \{"detector": "6m", "wavelength": "90s", "collimation": "2m", "angle": "10s"},
+     "settings": \{"near": \{"detector": 2, "wavelength": 6, "collimation": 2, "angle": 0},
+                  "far": \{"detector": 8, "wavelength": 12, "collimation": 8, "angle": 0},
+                  "tilted": \{"detector": 2, "wavelength": 6, "collimation": 2, "angle": 30}},
+     "holders": \{"quartz": \{"slot": 1, "count": "10m"}},
+     "samples": \{"gel": \{"slot": 3, "holder": "quartz", "irreversible_from": 335,
+                         "measure": [{request("300", settings: ["near", "far", "tilted"])}]}}}
+    """
+  with_tool(() => {
+    expect plan_from(file) == printed("""
+      Planned 3 of 3 measurements, with 3 backgrounds.
+      It takes 2:03:00 of the 4:00:00 granted: 1:30:00 counting, and 0:33:00 moving and settling.
+      The rack is left at 295 K.
+      """)
+  })
+}

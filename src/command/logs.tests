@@ -137,6 +137,44 @@ test "a count that's repeated after it was marked lost is good" with scenarios {
   })
 }
 
+test "a count before any ramp may be cancelled, but a mistyped label cancels nothing"
+    with scenarios {
+  log = "count 1200 001_gel_300K_near\n" + near_is_counted.replace("001_", "002_") + """
+    lost 1200 001_gel_300K_near
+    lost 1200 2_gel_300K_near
+    """
+  with_tool(() => {
+    expect plan_from(gel_file([request("300, 350")]), log) == printed("""
+      Planned 1 of 1 measurement, with 2 backgrounds.
+      It takes 1:21:40 of the 3:00:00 granted: 0:40:00 counting, and 0:41:40 moving and settling.
+      Done already: 1 of 2. Backgrounds reused: 0. Backgrounds owed: 1. Counts not used: 0.
+      Run 4 heats the rack enough to change gel for good.
+      """)
+  })
+}
+
+test "a label that's counted twice is refused, even if it's marked lost afterwards" with scenarios {
+  log = near_is_counted + "count 1200 001_gel_300K_near\nlost 1200 001_gel_300K_near\n"
+  with_tool(() => {
+    expect plan_from(gel_file([request("300")]), log)
+      == refusal(2, "done.txt: line 8: 001_gel_300K_near is on an earlier count line too")
+    expect read_file("plan/script.txt") is none
+  })
+}
+
+test "a hot start is the first mistake without a log, and the last with one" with scenarios {
+  misspelled = gel_file([request("350", settings: ["wide"])], start: 340)
+  with_tool(() => {
+    expect plan_from(misspelled)
+      == refusal(2, "e.json: sample gel: irreversible_from must be above the start temperature")
+    expect plan_from(misspelled, "ramp 300 2\n")
+      == refusal(2, "e.json: sample gel: there's no setting named wide")
+    expect plan_from(gel_file([request("350")], start: 340), "ramp 300 2\nmove slit 4\n")
+      == refusal(2, "done.txt: line 2: there's no axis named slit")
+    expect read_file("plan/script.txt") is none
+  })
+}
+
 test "the summary says when the log ends at another temperature than the start" with scenarios {
   file = gel_file([request("300")], start: 295)
   summary = """
@@ -189,5 +227,17 @@ test "a folder that holds the log is refused" with scenarios {
     expect run_command("night.json plan --replace --done {log}")
       == refusal(3, "can't save the plan: plan: it holds the log, {log}. Keep that elsewhere")
     expect saved("plan/script.txt") == before
+  })
+}
+
+test "a folder that holds only the log is refused too" with scenarios {
+  with_tool(() => {
+    write_file("e.json", gel_file([request("300")]))
+    write_file("plan/script.txt", near_is_counted)
+    expect run_command("e.json plan --replace --done plan/script.txt") == refusal(
+      3,
+      "can't save the plan: plan: it holds the log, plan/script.txt. Keep that elsewhere",
+    )
+    expect saved("plan/script.txt") == near_is_counted
   })
 }
