@@ -2,10 +2,11 @@
 // in some nesting. A scientist could write these by hand, so no plan should do worse.
 part proofs/loops
 
-import ./heating { is_safe, nothing_is_spoiled, spoils }
+import ./best_order { keep_if_quicker }
+import ./heating { nothing_is_spoiled, spoils }
 import ./instrument { Instrument, Setup, same_changes }
 import ./runs { Run }
-import ./timeline { time_after, time_in_all, total_seconds }
+import ./timeline { time_after, time_in_all }
 
 // Three axes have 120 nestings, and a fourth would make that 720.
 pub const max_axes = 3
@@ -40,7 +41,8 @@ spec fn follows(runs: [Run], nesting: [Variable], instrument: Instrument) -> Boo
 }
 
 // With up to three axes, any nested loops over these runs either spoil a sample or take at least
-// this long.
+// this long. The 3 is what README.md promises. It isn't `max_axes`, so that lowering that limit
+// fails the proof, and can't quietly weaken the promise.
 pub spec fn loops_need(seconds: Int, runs: [Run], instrument: Instrument) -> Bool {
   every nesting: List<Variable> {
     every looped: List<Run> {
@@ -71,8 +73,7 @@ pub fn quickest_loops(runs: [Run], instrument: Instrument) -> List<Run> {
 
     order = nest(runs, nesting, instrument)
     proof ties_make_no_difference(order, runs, nesting, instrument)
-    is_quicker = total_seconds(order, instrument) < total_seconds(best, instrument)
-    if is_quicker and is_safe(order) { best = order }
+    keep_if_quicker(order, edit best, instrument)
   }
 
   best

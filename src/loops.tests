@@ -1,6 +1,8 @@
 import ./fixtures { Wish, measure, small_instrument, two_holders }
+import ./heating { is_safe }
 import ./instrument { Axis, Setting }
 import ./runs { with_backgrounds }
+import ./timeline { total_seconds }
 import ./units { Kelvin }
 
 // The settings are listed in no axis's order.

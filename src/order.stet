@@ -1,11 +1,15 @@
 // Chooses the order of the runs. Which changes are the slow ones depends on the instrument, so
 // several orders are drafted, polished and timed, along with the quickest nested loops.
-import ./heating { ceiling, coolest_first, is_safe, nothing_is_spoiled }
+import ./best_order { keep_if_quicker }
+import ./heating { ceiling, coolest_first, nothing_is_spoiled }
 import ./instrument { Instrument, Setup }
 import ./loops { loops_need, max_axes, quickest_loops }
-import ./polish { polish }
+import ./polish { polished }
 import ./runs { Run }
-import ./timeline { time_in_all, total_seconds }
+import ./timeline { time_in_all }
+
+// What a search starts from.
+type Origin = drafts | loops
 
 // What a draft changes as seldom as it can.
 type Grouping = by_temperature | by_setting | by_slot
@@ -18,56 +22,57 @@ pub fn arrange(runs: [Run], instrument: Instrument) -> List<Run> {
   claim nothing_is_spoiled(result)
   claim time_in_all(result, instrument) <= time_in_all(coolest_first(runs), instrument)
   claim time_in_all(result, instrument)
-    <= time_in_all(search_from_drafts(runs, instrument), instrument)
+    <= time_in_all(search(:drafts, runs, instrument), instrument)
   claim loops_need(time_in_all(result, instrument), runs, instrument)
 
   // The two searches are kept apart, so that neither can lead the other to a slower order.
-  drafted = search_from_drafts(runs, instrument)
-  if instrument.axes.size > max_axes { return drafted }
-  looped = search_from_loops(runs, instrument)
-  is_quicker = total_seconds(looped, instrument) < total_seconds(drafted, instrument)
-  if is_quicker { looped } else { drafted }
+  var best = search(:drafts, runs, instrument)
+  if instrument.axes.size <= max_axes {
+    keep_if_quicker(search(:loops, runs, instrument), edit best, instrument)
+  }
+
+  best
 }
 
-fn search_from_drafts(runs: [Run], instrument: Instrument) -> List<Run> {
+fn search(origin: Origin, runs: [Run], instrument: Instrument) -> List<Run> {
   claim is_permutation(result, runs) and nothing_is_spoiled(result)
-  claim time_in_all(result, instrument) <= time_in_all(coolest_first(runs), instrument)
+  claim match origin {
+    :drafts => time_in_all(result, instrument) <= time_in_all(coolest_first(runs), instrument)
+    :loops => loops_need(time_in_all(result, instrument), runs, instrument)
+  }
 
+  var best = match origin {
+    :drafts => best_of_drafts(runs, instrument)
+    :loops => best_of_loops(runs, instrument)
+  }
+
+  // A search mustn't do worse than planning with no end, and adding the ramp by hand.
+  if instrument.end is not none {
+    open_ended = search(origin, runs, Instrument { ..copy instrument, end: none })
+    keep_if_quicker(polished(open_ended, instrument), edit best, instrument)
+  }
+
+  best
+}
+
+fn best_of_drafts(runs: [Run], instrument: Instrument) -> List<Run> {
   var best = coolest_first(runs)
   for grouping in Grouping.all {
     for direction in Direction.all {
-      consider(draft(runs, instrument, grouping, direction), edit best, instrument)
+      drafted = draft(runs, instrument, grouping, direction)
+      keep_if_quicker(polished(drafted, instrument), edit best, instrument)
     }
   }
 
-  if instrument.end is not none {
-    consider(search_from_drafts(runs, without_end(instrument)), edit best, instrument)
-  }
-
   best
 }
 
-fn search_from_loops(runs: [Run], instrument: Instrument) -> List<Run> {
-  claim is_permutation(result, runs) and nothing_is_spoiled(result)
-  claim loops_need(time_in_all(result, instrument), runs, instrument)
-
+fn best_of_loops(runs: [Run], instrument: Instrument) -> List<Run> {
   var best = quickest_loops(runs, instrument)
-  consider(copy best, edit best, instrument)
-  if instrument.end is not none {
-    consider(search_from_loops(runs, without_end(instrument)), edit best, instrument)
-  }
 
+  // That polishing keeps an order safe and never slows it is only tested, so its answer is checked.
+  keep_if_quicker(polished(best, instrument), edit best, instrument)
   best
-}
-
-// A search mustn't do worse than planning with no end, and adding the ramp by hand.
-fn without_end(instrument: Instrument) -> Instrument { Instrument { ..copy instrument, end: none } }
-
-// Polishes the candidate, and makes it the best if it's then safe and quicker.
-fn consider(take candidate: List<Run>, edit best: List<Run>, instrument: Instrument) {
-  polish(edit candidate, instrument)
-  is_quicker = total_seconds(candidate, instrument) < total_seconds(best, instrument)
-  if is_quicker and is_safe(candidate) { best = candidate }
 }
 
 // Builds an order one run at a time. The next is the most attractive of those that spoil no other.

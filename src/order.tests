@@ -1,8 +1,10 @@
 import random
 import ./experiment { Measurement }
 import ./fixtures { Wish, measure, small_instrument, two_holders }
+import ./heating { is_safe }
 import ./instrument { Axis, Setting }
 import ./runs { with_backgrounds }
+import ./timeline { total_seconds }
 import ./units { Kelvin }
 
 // Two samples at three temperatures and two settings, with their backgrounds.
@@ -96,12 +98,11 @@ test "every draft is safe, and polishing keeps it safe and never slows it" (
   end: Kelvin? = each(none, 290)
   instrument = Instrument { ..each(small_instrument(), with_slow_detector()), end }
   runs = with_backgrounds(wishes.map(wish => wish.measurement()), two_holders)
-  var order = draft(runs, instrument, grouping, direction)
+  drafted = draft(runs, instrument, grouping, direction)
+  expect is_safe(drafted)
+  order = polished(drafted, instrument)
   expect is_safe(order)
-  before = total_seconds(order, instrument)
-  polish(edit order, instrument)
-  expect is_safe(order)
-  expect total_seconds(order, instrument) <= before
+  expect total_seconds(order, instrument) <= total_seconds(drafted, instrument)
 }
 
 test "the order is no slower than the one with no end, with the ramp added" (wishes: List<Wish>) {

@@ -7,10 +7,10 @@ import ./runs { Run }
 // How far it looks from each run. This keeps a pass over a very long plan from being quadratic.
 const reach = 100
 
-pub fn polish(edit order: [Run], instrument: Instrument) {
-  claim is_permutation(order, old order)
+pub fn polished(take rough: List<Run>, instrument: Instrument) -> List<Run> {
+  claim is_permutation(result, rough)
 
-  var improved = true
+  var order = rough, improved = true
   while improved {
     improved = false
 
@@ -27,6 +27,8 @@ pub fn polish(edit order: [Run], instrument: Instrument) {
       }
     }
   }
+
+  order
 }
 
 // A cut is a place between two runs, or at either end, and has the index of the run after it.
