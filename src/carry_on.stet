@@ -1,4 +1,4 @@
-// Takes out of an experiment the work that a log has finished, or has ruled out by heating.
+// Works out what's left to plan, given the work that a log has finished or ruled out by heating.
 import ./experiment { Experiment, Measurement, Sample }
 import ./experiment_file { check_below_limit }
 import ./history { History }
@@ -33,14 +33,10 @@ spec fn may_start_at(start: Kelvin, sample: Sample, log: [Entry]) -> Bool {
 
 // Fails if the start temperature would change a sample that the log hasn't changed.
 pub fn carry_on(experiment: Experiment, log: [Entry]) -> Experiment {
-  proved require every wanted in experiment.measurements { experiment.samples.has(wanted.sample) }
+  proved require every wanted in experiment.asked { experiment.samples.has(wanted.sample) }
 
   claim if succeeds {
-    identical(result, Experiment {
-      ..experiment,
-      measurements: result.measurements,
-      history: result.history,
-    })
+    identical(result, Experiment { ..experiment, to_plan: result.to_plan, history: result.history })
   }
 
   // Whatever was asked for is finished, ruled out or left to be planned, and nothing else is.
@@ -48,15 +44,13 @@ pub fn carry_on(experiment: Experiment, log: [Entry]) -> Experiment {
     every wanted: Measurement {
       result.history.finished.count(done => done.measurement == wanted)
           + result.history.ruled_out.count_of(wanted)
-          + result.measurements.count_of(wanted)
-        == experiment.measurements.count_of(wanted)
+          + result.to_plan.count_of(wanted)
+        == experiment.asked.count_of(wanted)
     }
   }
 
   claim if succeeds {
-    every wanted in result.measurements {
-      not is_too_cool(wanted, log, experiment.instrument.start)
-    }
+    every wanted in result.to_plan { not is_too_cool(wanted, log, experiment.instrument.start) }
   }
 
   claim if succeeds {
@@ -124,9 +118,10 @@ pub fn carry_on(experiment: Experiment, log: [Entry]) -> Experiment {
 
   Experiment {
     ..experiment,
-    measurements: left,
+    to_plan: left,
     history: History {
-      count_lines: counts.size,
+      has_log: true,
+      uncancelled_counts: counts.size,
       last_number: logbook.highest_number(log),
       last_ramp: logbook.ramps(log).last(),
       finished: matches.finished,

@@ -36,5 +36,5 @@ test "neither heating nor a fresh portion undoes finished work" {
   log = "ramp 290.5 3\nmove detector 2\nmove chopper 6\ncount 600 1_gel_290.5K_near\nramp 330 6\n"
   experiment = carried_on(small_file, log + each("", "fresh gel"))
   expect experiment.history.finished.size == 1
-  expect experiment.measurements.size + experiment.history.ruled_out.size == 5
+  expect experiment.to_plan.size + experiment.history.ruled_out.size == 5
 }

@@ -25,14 +25,14 @@ pub data Measurement {
   priority: Priority,
 }
 
-// `samples` and `measurements` are in the order of the file. Work that the history has finished or
-// ruled out is no longer in `measurements`.
+// The samples and the measurements are in the order of the file.
 pub data Experiment {
   granted_seconds: Seconds,
   starts_at: time.TimeOfDay?,
   instrument: Instrument,
   holders: List<Holder>,
   samples: List<Sample>,
-  measurements: List<Measurement>,
+  asked: List<Measurement>,
+  to_plan: List<Measurement>,  // What was asked for, less what the history finished or ruled out.
   history: History = History {},
 }

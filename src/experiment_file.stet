@@ -52,8 +52,9 @@ data MeasureEntry {
 pub type StartCheck = with_the_file | after_the_log
 
 pub fn parse(text: Str, start_check: StartCheck = :with_the_file) -> Experiment {
+  claim if succeeds { result.to_plan == result.asked }
   claim if succeeds {
-    every wanted in result.measurements { result.samples.has(wanted.sample) }
+    every wanted in result.asked { result.samples.has(wanted.sample) }
   }
 
   // A background is never taken with a sample in the beam.
@@ -104,7 +105,8 @@ pub fn parse(text: Str, start_check: StartCheck = :with_the_file) -> Experiment 
     instrument,
     holders,
     samples,
-    measurements,
+    asked: measurements,
+    to_plan: measurements,
   }
 }
 

@@ -6,7 +6,7 @@ test "every temperature is combined with every setting" {
   expect experiment.instrument == small_instrument()
   expect experiment.holders == [Holder { name: "quartz", slot: 1, count_seconds: 300 }]
   expect experiment.samples[0] == Sample { name: "gel", slot: 2, irreversible_from: 320 }
-  expect experiment.measurements.map(m => {
+  expect experiment.asked.map(m => {
     "{m.sample.name} {m.conditions.kelvin} {m.conditions.setting} {m.seconds} {m.priority}"
   })
     == [

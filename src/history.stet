@@ -7,7 +7,8 @@ pub data Finished { measurement: Measurement, count: Count }
 
 // `finished`, and each list of `backgrounds`, is in the log's order.
 pub data History {
-  count_lines: Size? = none,  // This is none if there's no log.
+  has_log: Bool = false,
+  uncancelled_counts: Size = 0,  // The log's counts that were never marked lost.
   last_number: Int = 0,
   last_ramp: Kelvin? = none,
   finished: List<Finished> = [],

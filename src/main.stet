@@ -132,7 +132,7 @@ fn run(options: Options) {
   }
 
   if chosen.runs.is_empty() {
-    message = if experiment.measurements.is_empty() {
+    message = if experiment.to_plan.is_empty() {
       "nothing is left to do: every measurement is finished, or ruled out by heating"
     } else {
       closing = if experiment.instrument.end is none { "" } else { " and for the closing ramp" }

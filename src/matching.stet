@@ -38,7 +38,7 @@ spec fn was_made_at(count: Count, conditions: Conditions) -> Bool {
 pub fn match_counts(counts: [Count], experiment: Experiment) -> Matches {
   claim every wanted: Measurement {
     result.finished.count(done => done.measurement == wanted) + result.unfinished.count_of(wanted)
-      == experiment.measurements.count_of(wanted)
+      == experiment.asked.count_of(wanted)
   }
 
   claim every done in result.finished { done.count.seconds >= done.measurement.seconds }
@@ -52,17 +52,15 @@ pub fn match_counts(counts: [Count], experiment: Experiment) -> Matches {
 
   queues = measurement_queues(experiment)
   empties = background_runs(experiment)
-  var waiting = experiment.measurements.map(wanted => some(wanted))
+  var waiting = experiment.asked.map(wanted => some(wanted))
   var finished = List<Finished>(), backgrounds = Map<Conditions, List<Count>>()
   for count in counts {
     invariant every wanted: Measurement {
       finished.count(done => done.measurement == wanted) + waiting.count_of(some(wanted))
-        == experiment.measurements.count_of(wanted)
+        == experiment.asked.count_of(wanted)
     }
 
-    invariant every at, place in waiting {
-      place is none or place == experiment.measurements.get(at)
-    }
+    invariant every at, place in waiting { place is none or place == experiment.asked.get(at) }
 
     identity = Identity { name: count.label.name, kelvin: count.kelvin, setting: count.setting }
 
@@ -100,11 +98,11 @@ pub fn match_counts(counts: [Count], experiment: Experiment) -> Matches {
 fn measurement_queues(experiment: Experiment) -> Map<Identity, List<Int>> {
   claim every identity, queue in result {
     every index in queue {
-      experiment.measurements.get(index) is some(queued) and identity.is_at(queued.conditions)
+      experiment.asked.get(index) is some(queued) and identity.is_at(queued.conditions)
     }
   }
 
-  wanted = experiment.measurements
+  wanted = experiment.asked
   List
     .filled_by(wanted.size, index => index)
     .sorted_by(index => (-wanted[index].seconds, wanted[index].priority))
@@ -114,6 +112,6 @@ fn measurement_queues(experiment: Experiment) -> Map<Identity, List<Int>> {
 fn background_runs(experiment: Experiment) -> Map<Identity, Run> {
   claim every identity, run in result { identity.is_at(run.conditions()) }
 
-  runs = with_backgrounds(experiment.measurements, experiment.holders)
+  runs = with_backgrounds(experiment.asked, experiment.holders)
   Map.of(runs.filter(run => run is :background(_)), run => (identity_of(run, experiment), run))
 }

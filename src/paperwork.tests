@@ -139,12 +139,12 @@ fn heating_warning(slot: Int, past: Past, counts: [Count], dropped: Dropped) -> 
   }
 
   hottest = max(counts[counts.size - 1].hottest, past.hottest[slot])
-  lost = (past.ruled_out() + dropped.too_long + dropped.trimmed).count(work => {
+  too_cool = (past.ruled_out() + dropped.too_long + dropped.trimmed).count(work => {
     work.slot == slot and thousandths(work.kelvin) < hottest
   })
 
-  if lost == 0 { return warning }
-  count = lost.with_commas()
+  if too_cool == 0 { return warning }
+  count = too_cool.with_commas()
   warning + "  So {count} of its dropped measurements can't be made up later with this sample.\n"
 }
 

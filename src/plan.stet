@@ -90,7 +90,7 @@ pub fn make(experiment: Experiment) -> Plan {
       result.runs.count_of(:measurement(wanted))
           + result.too_long.count_of(wanted)
           + result.trimmed.count_of(wanted)
-        == experiment.measurements.count_of(wanted)
+        == experiment.to_plan.count_of(wanted)
     }
   }
 
@@ -173,12 +173,11 @@ fn rank(experiment: Experiment) -> (List<Measurement>, List<Measurement>) {
   claim every wanted in result.0 { fits_alone(wanted, experiment) }
   claim every wanted in result.1 { not fits_alone(wanted, experiment) }
   claim every wanted: Measurement {
-    result.0.count_of(wanted) + result.1.count_of(wanted)
-      == experiment.measurements.count_of(wanted)
+    result.0.count_of(wanted) + result.1.count_of(wanted) == experiment.to_plan.count_of(wanted)
   }
 
   var possible = List<Measurement>(), too_long = List<Measurement>()
-  for measurement in experiment.measurements {
+  for measurement in experiment.to_plan {
     if is_too_long(measurement, experiment) {
       too_long.push(measurement)
     } else {
@@ -186,8 +185,8 @@ fn rank(experiment: Experiment) -> (List<Measurement>, List<Measurement>) {
     }
   }
 
-  limit = experiment.measurements.filter_map(wanted => wanted.sample.irreversible_from).min()
-  prove every wanted in possible { experiment.measurements.has(wanted) }
+  limit = experiment.to_plan.filter_map(wanted => wanted.sample.irreversible_from).min()
+  prove every wanted in possible { experiment.to_plan.has(wanted) }
 
   (
     possible.sorted_by(wanted => importance(wanted, limit)),

@@ -11,7 +11,8 @@ fn experiment_of(granted_seconds: Seconds, measurements: [Measurement]) -> Exper
     instrument: small_instrument(),
     holders: two_holders,
     samples: [],
-    measurements: copy measurements,
+    asked: copy measurements,
+    to_plan: copy measurements,
   }
 }
 

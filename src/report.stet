@@ -104,13 +104,13 @@ pub fn summary(plan: Plan, stages: [Stage], experiment: Experiment) -> Text {
   backgrounds = plan.runs.size - measured
   counting = plan.runs.sum(run => run.seconds())
   total = script_end(stages, experiment.instrument)
-  unfinished = experiment.measurements.size + experiment.history.ruled_out.size
+  unfinished = experiment.asked.size - experiment.history.finished.size
   var text = "Planned {measured.with_commas()} of "
   text += unfinished.with_noun("measurement", "measurements")
   text += ", with {backgrounds.with_noun("background", "backgrounds")}.\n"
   text += "It takes {hms(total)} of the {hms(experiment.granted_seconds)} granted: "
   text += "{hms(counting)} counting, and {hms(total - counting)} moving and settling.\n"
-  if history_lines(plan, experiment) is some(lines) { text += lines }
+  if experiment.history.has_log { text += history_lines(plan, experiment) }
   if not plan.too_long.is_empty() {
     text += "Dropped {plan.too_long.size.with_commas()} that wouldn't fit even alone.\n"
   }
@@ -131,17 +131,17 @@ pub fn summary(plan: Plan, stages: [Stage], experiment: Experiment) -> Text {
   text
 }
 
-fn history_lines(plan: Plan, experiment: Experiment) -> Text? {
+fn history_lines(plan: Plan, experiment: Experiment) -> Text {
   history = experiment.history
-  count_lines = try history.count_lines
   finished = history.finished.size
   ruled_out = history.ruled_out.size
-  asked = finished + ruled_out + experiment.measurements.size
+  asked = experiment.asked.size
   reused = partners(plan.runs, experiment).count((_, partner) => partner is :reused(_))
   owed = with_backgrounds([], experiment.holders, history).size
+  unused = history.uncancelled_counts - finished - reused
   var text = "Done already: {finished.with_commas()} of {asked.with_commas()}. "
   text += "Backgrounds reused: {reused.with_commas()}. Backgrounds owed: {owed.with_commas()}. "
-  text += "Counts not used: {(count_lines - finished - reused).with_commas()}.\n"
+  text += "Counts not used: {unused.with_commas()}.\n"
   start = experiment.instrument.start
   if history.last_ramp is some(kelvin) and kelvin != start {
     text += "The log ends at {number_text(kelvin)} K, "
@@ -168,11 +168,11 @@ fn heating_warning(plan: Plan, sample: Sample, history: History) -> Text? {
   }
 
   hottest = try temperatures.max()
-  lost = (history.ruled_out + plan.too_long + plan.trimmed).count(dropped => {
+  too_cool = (history.ruled_out + plan.too_long + plan.trimmed).count(dropped => {
     dropped.sample == sample and dropped.conditions.kelvin < hottest
   })
 
-  if lost == 0 { return warning }
-  count = lost.with_commas()
+  if too_cool == 0 { return warning }
+  count = too_cool.with_commas()
   warning + "  So {count} of its dropped measurements can't be made up later with this sample.\n"
 }

@@ -6,7 +6,7 @@ import ./timeline
 // Two samples at 330 K with the detector far away, one at 290.5 K with it near, and two
 // backgrounds.
 fn some_runs(experiment: Experiment) -> List<Run> {
-  with_backgrounds([2, 1, 4].map(index => experiment.measurements[index]), experiment.holders)
+  with_backgrounds([2, 1, 4].map(index => experiment.to_plan[index]), experiment.holders)
 }
 
 test "the script has each run's changes, and then its count" {
@@ -67,7 +67,7 @@ test "finished work comes first, and the latest background that's long enough is
     move detector 2
     count 600 005_gel_330K_near
     """)
-  runs = with_backgrounds(experiment.measurements[..1], experiment.holders, experiment.history)
+  runs = with_backgrounds(experiment.to_plan[..1], experiment.holders, experiment.history)
   expect pairs(runs, experiment) == """
     measurement,background,sample,holder,kelvin,setting,measurement_seconds,background_seconds
     8_salt_330K_far,7_empty-quartz_330K_far,salt,quartz,330,far,901,301
