@@ -2,8 +2,10 @@
 import ./carry_on { carry_on }
 import ./experiment { Conditions, Experiment, Holder, Measurement, Priority, Sample }
 import ./experiment_file
+import ./history { History }
 import ./instrument { Axis, Instrument, Setting }
 import ./logbook
+import ./runs { Run, with_backgrounds }
 import ./units { Kelvin, Seconds, Slot }
 
 // It starts at 300 K, and takes 10 s to heat by a kelvin and 20 s to cool by one.
@@ -59,6 +61,11 @@ pub const two_holders: List<Holder> = [
   Holder { name: "quartz", slot: 10, count_seconds: none },
   Holder { name: "can", slot: 11, count_seconds: 45 },
 ]
+
+// The measurements and their backgrounds in those holders, when there's no log.
+pub fn runs_for(measurements: [Measurement]) -> List<Run> {
+  with_backgrounds(measurements, two_holders, History {})
+}
 
 // A measurement of the sample in this slot.
 pub fn measure(

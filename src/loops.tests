@@ -1,7 +1,6 @@
-import ./fixtures { Wish, measure, small_instrument, two_holders }
+import ./fixtures { Wish, measure, runs_for, small_instrument }
 import ./heating { is_safe }
 import ./instrument { Axis, Setting }
-import ./runs { with_backgrounds }
 import ./timeline { total_seconds }
 import ./units { Kelvin }
 
@@ -51,7 +50,7 @@ test "it finds the quickest safe loops that could be written by hand" (
     slot_seconds: 10 * Int(slot_seconds),
   }
 
-  runs = with_backgrounds(wishes.map(wish => wish.measurement()), two_holders)
+  runs = runs_for(wishes.map(wish => wish.measurement()))
   order = quickest_loops(runs, instrument)
   expect is_safe(order)
   expect total_seconds(order, instrument) == times_by_hand(runs, [0, 1, 2, 3, 4], instrument).min()

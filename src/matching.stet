@@ -2,7 +2,7 @@
 import ./experiment { Conditions, Experiment, Measurement }
 import ./history { Finished }
 import ./logbook { Count }
-import ./runs { Run, with_backgrounds }
+import ./runs { Run, background_for, longest_seconds }
 import ./script { run_name }
 import ./units { Kelvin }
 
@@ -109,9 +109,14 @@ fn measurement_queues(experiment: Experiment) -> Map<Identity, List<Int>> {
     .group_by(index => identity_of(:measurement(wanted[index]), experiment))
 }
 
+// Returns the background for each of the conditions that were asked for.
 fn background_runs(experiment: Experiment) -> Map<Identity, Run> {
   claim every identity, run in result { identity.is_at(run.conditions()) }
 
-  runs = with_backgrounds(experiment.asked, experiment.holders)
-  Map.of(runs.filter(run => run is :background(_)), run => (identity_of(run, experiment), run))
+  longest = longest_seconds(experiment.asked.map(wanted => :measurement(wanted)), Map())
+  runs = longest.map((conditions, seconds) => {
+    Run.background(background_for(conditions, seconds, experiment.holders))
+  })
+
+  Map.of(runs, run => (identity_of(run, experiment), run))
 }

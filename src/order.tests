@@ -1,9 +1,8 @@
 import random
 import ./experiment { Measurement }
-import ./fixtures { Wish, measure, small_instrument, two_holders }
+import ./fixtures { Wish, measure, runs_for, small_instrument }
 import ./heating { is_safe }
 import ./instrument { Axis, Setting }
-import ./runs { with_backgrounds }
 import ./timeline { total_seconds }
 import ./units { Kelvin }
 
@@ -19,7 +18,7 @@ fn grid(irreversible_from: Kelvin? = none) -> List<Run> {
     }
   }
 
-  with_backgrounds(measurements, two_holders)
+  runs_for(measurements)
 }
 
 // The values in turn, without those that repeat the one before.
@@ -97,7 +96,7 @@ test "every draft is safe, and polishing keeps it safe and never slows it" (
 ) {
   end: Kelvin? = each(none, 290)
   instrument = Instrument { ..each(small_instrument(), with_slow_detector()), end }
-  runs = with_backgrounds(wishes.map(wish => wish.measurement()), two_holders)
+  runs = runs_for(wishes.map(wish => wish.measurement()))
   drafted = draft(runs, instrument, grouping, direction)
   expect is_safe(drafted)
   order = polished(drafted, instrument)
@@ -109,7 +108,7 @@ test "the order is no slower than the one with no end, with the ramp added" (wis
   set_time_limit(120s)
   open_ended = each(small_instrument(), with_slow_detector())
   instrument = Instrument { ..open_ended, end: each(270, 300) }
-  runs = with_backgrounds(wishes.map(wish => wish.measurement()), two_holders)
+  runs = runs_for(wishes.map(wish => wish.measurement()))
   expect total_seconds(arrange(runs, instrument), instrument)
     <= total_seconds(arrange(runs, open_ended), instrument)
 }
@@ -160,7 +159,7 @@ test "on small plans, the order is nearly always the quickest that there is" {
       axes: small_instrument().axes.map(axis => Axis { ..axis, move_seconds: 10 << rng.below(8) }),
     }
 
-    runs = with_backgrounds(measurements, two_holders)
+    runs = runs_for(measurements)
     found = total_seconds(arrange(runs, instrument), instrument) - runs.sum(run => run.seconds())
     least = least_change_seconds(runs, instrument)
     expect least <= found <= least + least / 10

@@ -6,7 +6,7 @@ import ./history { History }
 import ./instrument { Change, Instrument }
 import ./pairing { partners }
 import ./plan { Plan }
-import ./runs { with_backgrounds }
+import ./runs { owed_backgrounds }
 import ./timeline { ClosingRamp, Stage, closing_ramp, script_end }
 import ./units { hms, number_text }
 
@@ -137,7 +137,7 @@ fn history_lines(plan: Plan, experiment: Experiment) -> Text {
   ruled_out = history.ruled_out.size
   asked = experiment.asked.size
   reused = partners(plan.runs, experiment).count((_, partner) => partner is :reused(_))
-  owed = with_backgrounds([], experiment.holders, history).size
+  owed = owed_backgrounds(experiment.holders, history).size
   unused = history.uncancelled_counts - finished - reused
   var text = "Done already: {finished.with_commas()} of {asked.with_commas()}. "
   text += "Backgrounds reused: {reused.with_commas()}. Backgrounds owed: {owed.with_commas()}. "

@@ -173,12 +173,33 @@ pub fn Background.reusable(self, history: History) -> read Count? {
   (try history.backgrounds.get(@conditions)).last_where(count => count.seconds >= @seconds)
 }
 
+// Returns the backgrounds that the finished work needs, and that the log doesn't have.
+pub fn owed_backgrounds(holders: [Holder], history: History) -> List<Background> {
+  claim every conditions: Conditions {
+    result.count(owed => owed.conditions == conditions)
+      == Int(is_owed(conditions, holders, history))
+  }
+
+  var owed = List<Background>()
+  for conditions, seconds in history.longest {
+    invariant every other: Conditions {
+      owed.count(found => found.conditions == other)
+        == Int(is_owed(other, holders, history) and not _rest.has(other))
+    }
+
+    background = background_for(conditions, seconds, holders)
+    if background.reusable(history) is none { owed.push(background) }
+  }
+
+  owed
+}
+
 // Returns the measurements as runs, followed by the new backgrounds that they and the finished work
-// need. So with no measurements, it returns the backgrounds that are owed.
+// need.
 pub fn with_backgrounds(
   measurements: [Measurement],
   holders: [Holder],
-  history: History = History {},
+  history: History,
 ) -> List<Run> {
   claim is_paired(result, holders, history)
   claim backgrounds_suit(result, holders, history)

@@ -1,7 +1,7 @@
-import ./fixtures { measure, two_holders }
+import ./fixtures { measure, runs_for }
 
 fn backgrounds(measurements: [Measurement]) -> List<Background> {
-  with_backgrounds(measurements, two_holders).filter_map(run => {
+  runs_for(measurements).filter_map(run => {
     if run is :background(background) { background } else { none }
   })
 }
@@ -23,4 +23,4 @@ test "a holder may have a count time of its own" {
     == [Background { conditions: measurement.conditions, slot: 11, seconds: 45 }]
 }
 
-expect with_backgrounds([], two_holders).is_empty()
+expect runs_for([]).is_empty()

@@ -6,7 +6,8 @@ import ./timeline
 // Two samples at 330 K with the detector far away, one at 290.5 K with it near, and two
 // backgrounds.
 fn some_runs(experiment: Experiment) -> List<Run> {
-  with_backgrounds([2, 1, 4].map(index => experiment.to_plan[index]), experiment.holders)
+  measurements = [2, 1, 4].map(index => experiment.to_plan[index])
+  with_backgrounds(measurements, experiment.holders, experiment.history)
 }
 
 test "the script has each run's changes, and then its count" {
