@@ -57,6 +57,13 @@ pub fn carried_on(file: Str, log: Str) -> Experiment {
   carry_on(experiment, logbook.parse(log, experiment))
 }
 
+// From the small file: two samples at 330 K with the detector far away, one at 290.5 K with it
+// near, and two backgrounds.
+pub fn some_runs(experiment: Experiment) -> List<Run> {
+  measurements = [2, 1, 4].map(index => experiment.to_plan[index])
+  with_backgrounds(measurements, experiment.holders, experiment.history)
+}
+
 pub const two_holders: List<Holder> = [
   Holder { name: "quartz", slot: 10, count_seconds: none },
   Holder { name: "can", slot: 11, count_seconds: 45 },

@@ -8,6 +8,7 @@ import ./experiment { Experiment }
 import ./experiment_file { StartCheck, is_unharmed_at }
 import ./logbook
 import ./output
+import ./pairs_csv
 import ./plan
 import ./report
 import ./script
@@ -101,7 +102,7 @@ fn run(options: Options) {
         stages = timeline.stages(chosen.runs, experiment.instrument)
         identical(planned, experiment)
           and documents.script == script.script(stages, experiment)
-          and documents.pairs == script.pairs(chosen.runs, experiment)
+          and documents.pairs == pairs_csv.pairs(chosen.runs, experiment)
           and documents.timetable.starts_with(report.summary(chosen, stages, experiment))
           and documents.timetable.ends_with(report.timetable(chosen, stages, experiment))
       }
@@ -147,7 +148,7 @@ fn run(options: Options) {
   documents = output.Documents {
     script: script.script(stages, experiment),
     timetable: summary + "\n" + report.timetable(chosen, stages, experiment),
-    pairs: script.pairs(chosen.runs, experiment),
+    pairs: pairs_csv.pairs(chosen.runs, experiment),
   }
 
   save(options.folder.path(), documents, options.replace)

@@ -1,9 +1,9 @@
 // Works out which measurement or background each of a log's counts was.
 import ./experiment { Conditions, Experiment, Measurement }
 import ./history { Finished }
+import ./labels { run_name }
 import ./logbook { Count }
 import ./runs { Run, background_for, longest_seconds }
-import ./script { run_name }
 import ./units { Kelvin }
 
 // `unfinished` is in the file's order, and the rest is in the log's.

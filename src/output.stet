@@ -3,6 +3,7 @@
 import file_trees
 import io
 import system
+import ./pairs_csv
 import ./report
 import ./script
 
@@ -56,5 +57,5 @@ fn is_from_a_plan(folder: Path, name: Str) -> Bool {
   path: Path = "{folder}/{name}"
   (name == script_name and script.is_script(io.read(path)))
     or (name == timetable_name and report.has_summary(io.read(path)))
-    or (name == pairs_name and script.is_pairs(io.read(path)))
+    or (name == pairs_name and pairs_csv.is_pairs(io.read(path)))
 }
