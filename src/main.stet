@@ -66,6 +66,28 @@ fn read_experiment(path: Path, done: Path?) -> Experiment {
   carry_on(experiment, log) catch e { fail mistake_in(path, e.message) }
 }
 
+fn nothing_fits(message: Str) -> Failure { Failure { problem: :nothing_fits, message } }
+
+// Returns a plan that has something to run, or else fails with the reason that there's none.
+fn make_plan(experiment: Experiment) -> plan.Plan {
+  granted = hms(experiment.granted_seconds)
+  chosen = plan.make(experiment) catch _ {
+    fail nothing_fits("the backgrounds that are owed to finished work don't fit in {granted}")
+  }
+
+  if not chosen.runs.is_empty() { return chosen }
+  if experiment.to_plan.is_empty() {
+    fail nothing_fits(
+      "nothing is left to do: every measurement is finished, or ruled out by heating"
+    )
+  }
+
+  closing = if experiment.instrument.end is none { "" } else { " and for the closing ramp" }
+  fail nothing_fits(
+    "no measurement fits in {granted}, with its background and the time to set up{closing}"
+  )
+}
+
 fn not_saved(why: Str) -> Failure {
   Failure { problem: :not_saved, message: "can't save the plan: {why}" }
 }
@@ -126,23 +148,7 @@ fn run(options: Options) {
   log = options.done?.path()
   experiment = read_experiment(options.experiment.path(), log)
   if log is some(path) { check_log_is_outside(path, options.folder.path()) }
-  granted = hms(experiment.granted_seconds)
-  chosen = plan.make(experiment) catch _ {
-    message = "the backgrounds that are owed to finished work don't fit in {granted}"
-    fail Failure { problem: :nothing_fits, message }
-  }
-
-  if chosen.runs.is_empty() {
-    message = if experiment.to_plan.is_empty() {
-      "nothing is left to do: every measurement is finished, or ruled out by heating"
-    } else {
-      closing = if experiment.instrument.end is none { "" } else { " and for the closing ramp" }
-      "no measurement fits in {granted}, with its background and the time to set up{closing}"
-    }
-
-    fail Failure { problem: :nothing_fits, message }
-  }
-
+  chosen = make_plan(experiment)
   stages = timeline.stages(chosen.runs, experiment.instrument)
   summary = report.summary(chosen, stages, experiment)
   documents = output.Documents {
