@@ -47,6 +47,11 @@ Run 18 heats the rack enough to change lysozyme for good.
 END
 grep -q '^001_lysozyme_283K_high-q,009_empty-quartz_283K_high-q,' second/pairs.csv
 
+# The files that README.md supplies for that trip give the same plan.
+examples="$(dirname "$0")/../examples"
+"$PROGRAM" "$examples/later.json" supplied --done "$examples/done.txt" > summary
+diff -r second supplied
+
 # The log may come from a pipe, but not from the plan's folder, even by way of a link.
 cat done.txt | "$PROGRAM" later.json piped --done /dev/fd/3 3<&0 < /dev/null > summary
 diff -r second piped
