@@ -16,30 +16,36 @@ None.
 10. No new run takes a number from the log, and pairs.csv never names data that I've since marked `lost`.
 
 ## Other rules
-- Spare time isn't filled with less important work, even if hours are left idle. Only a measurement that's too long even alone is dropped without taking the less important ones with it.
+### The file
+- A file is refused if it has an unknown field or name, two things in one slot, two settings with the same positions, a count of no time or nothing to measure. If `start` or `end` is too hot for several samples, the message names the first in the file.
+- A name has only ASCII letters, digits and `_ - . +`, and begins with a letter or a digit, so that it's one word in the script.
+- In the file and in the log, temperatures and rates are above 0 and at most 1,000,000, with up to 3 decimals. Positions have up to 6 decimals, a time is at most 1,000,000,000 seconds, and a slot or a label's number is below 2^63.
+- A combination that's asked for twice is measured twice, with one background.
+
+### What's dropped
+- Spare time isn't filled with less important work, even if hours are left idle. Only a measurement that's too long even alone is dropped without taking the less important ones with it. In that test, its background is as long as any longer finished work that shares it.
 - Within a priority, measurements at or above the `irreversible_from` of any sample that's to be measured are dropped first, hottest first. After those, the last in the file goes first. A request lists all its settings at one temperature before the next. A sample isn't to be measured if all its work is finished or ruled out by heating.
 - Trimming stops at a number of measurements that fits, where one more didn't in the best order that was found. It doesn't try every higher number.
+
+### The order and the times
+- The same file and log always give the same plan.
 - Every axis in the file counts toward the limit of three, even one that never moves.
-- A combination that's asked for twice is measured twice, with one background.
 - A background may come before or after its measurements, and isn't always next to them.
 - The first run is charged for settling and for every move, even if the instrument is already there.
-- Without `end`, the script ends with its last count. It doesn't cool the rack, and no time is kept for that.
-- The closing ramp is never left out to save time. It counts when the order is chosen, when work is trimmed, in "too long even alone" and in whether the owed backgrounds fit.
-- An `end` at or above a sample's `irreversible_from` is refused even if that sample has nothing to measure, or the log has changed it. The message names the first such sample in the file.
+- The closing ramp counts when the order is chosen, and in whether the owed backgrounds fit.
 - The timetable's clock ignores a change to or from summer time.
-- The same file and log always give the same plan.
-- A file is refused if it has an unknown field or name, two things in one slot, two settings with the same positions, a count of no time, nothing to measure, or an `irreversible_from` that isn't above the start temperature, unless the log has changed that sample.
-- A name has only ASCII letters, digits and `_ - . +`, and begins with a letter or a digit, so that it's one word in the script.
-- Temperatures and rates are above 0 and at most 1,000,000, with up to 3 decimals. Positions have up to 6 decimals. A time is at most 1,000,000,000 seconds.
+
+### The log
+- Only the first mistake in a log is reported.
+- A comment runs on past a form feed or Unicode's line separator.
+- A count matches nothing until every axis has moved, and is refused if it comes before any ramp, unless a later `lost` line cancels it. A `lost` line may come before any ramp, and may repeat a label.
+- The log's rates aren't compared with the file's.
+- A label's number is all that comes before its first `_`, and is only digits. Labels are compared as they're spelled, so `1_gel` isn't `001_gel`, and two `count` lines may share a number if their labels differ.
+- Where a sample's label is like a background's, a count in neither one's slot isn't used.
+- A cool count finishes its measurement even if the log had already changed its sample.
+- A finished measurement needs a background for the time that it asked for, even if it was counted for longer.
+
+### Saving
 - A file counts as part of an earlier plan only if it has one of the three names and begins as beamplan writes it. So `--replace` does discard edits that were made further down in a generated script.
 - The output folder's parent has to exist, and the folder can't be a link. If two commands save to it at the same moment, one fails as busy.
-- A cool count finishes its measurement even if the log had already changed its sample. Mark it `lost` if the data is no good.
-- In "too long even alone", a measurement's background is as long as any longer finished work that shares it.
-- A finished measurement needs a background for the time that it asked for, even if it was counted for longer.
-- Only LF, CRLF and CR end a line of the log. A comment runs on past any other character, such as a form feed or Unicode's line separator.
-- In the log, the temperature and positions are those of the latest `ramp` and `move` lines. A count matches nothing until every axis has moved. Rates and `wait` lines aren't compared with the file.
-- Labels are alike when a sample called `empty-NAME` is asked for where holder NAME needs a background. Such a count in neither one's slot isn't used.
-- A label's number is all that comes before its first `_`, and is only digits. Two `count` lines may share a number if their labels differ.
-- A `lost` line may repeat a label, or come before any ramp, and so may the count that it cancels. It cancels only a label that's spelled the same, so `1_gel` isn't `001_gel`. One that cancels nothing is accepted.
-- The log's temperatures, rates, positions and times have the same ranges as the file's, and a slot or a label's number is below 2^63. A line with any other is malformed. Only the first mistake is reported.
 - A folder that holds the log is refused before planning, so that exits with 3 even if nothing is left to do. If LOG is a link in that folder to a file outside it, it can't be read, which exits with 2.
