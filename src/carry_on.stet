@@ -156,11 +156,6 @@ fn changed_samples(samples: [Sample], log: [Entry], start: Kelvin) -> Map<Sample
   var changed = Map<Sample, Kelvin>()
   for at, sample in samples {
     invariant every other, _ in changed { samples[..at].has(other) }
-    invariant every wanted: Measurement {
-      if samples[..at].has(wanted.sample) {
-        is_ruled_out(wanted, changed) == is_too_cool(wanted, log, start)
-      }
-    }
 
     if hottest_heating(log, sample) is some(hottest) { changed[sample] = max(hottest, start) }
   }

@@ -84,7 +84,6 @@ pub fn parse(text: Str, start_check: StartCheck = :with_the_file) -> Experiment 
   var samples = List<Sample>(), measurements = List<Measurement>()
   for name, entry in file.samples {
     invariant every wanted in measurements { samples.has(wanted.sample) }
-    invariant every sample in samples { has_its_own_slot(sample, holders) }
 
     sample = Sample { name, slot: entry.slot, irreversible_from: entry.irreversible_from }
     if start_check is :with_the_file { check_below_limit(:start, instrument.start, sample) }

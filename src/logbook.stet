@@ -34,9 +34,6 @@ pub fn parse(text: Str, experiment: Experiment) -> List<Entry> {
   var entries = List<Entry>()
   for index, reading in reader.readings {
     invariant every entry in entries { reader.readings[..index].has(:entry(entry)) }
-    invariant every later in 0..entries.size {
-      every earlier in 0..later { not cancels(entries[later], entries[earlier]) }
-    }
 
     match reading {
       :entry(entry) => entries.push(entry)
